@@ -24,7 +24,7 @@ pub type Pattern =
   | trend(TrendLength)  // This many controls of one level keep rising, or keep falling.
 
 pub type Severity = warn | reject
-pub data Rule { severity: Severity, pattern: Pattern }
+pub data Rule { name: Text, severity: Severity, pattern: Pattern }
 
 type Side = above | below
 
