@@ -1,0 +1,37 @@
+// What plan files and log files share: lines of words, with comments.
+import ./rules { Amount }
+
+// A line that says something. Lines are numbered from 1.
+pub data Line { number: Int, words: List<Str> }
+pub data LineError { number: Int, message: Text }
+
+pub LineError is Shown {
+  fn text(self) -> Text { "line {@number}: {@message}" }
+}
+
+pub fn Line.error(self, message: Str) -> LineError { LineError { number: @number, message } }
+
+pub fn Line.amount(self, word: Str) -> Amount {
+  Amount.read(word)
+    else fail @error("{word} isn't a number with up to 12 digits before the point and 6 after")
+}
+
+// Passes on each line that has words. A word that begins with # starts a comment.
+pub fn each_line(file: [u8], handle: fn(Line) fails LineError) {
+  var number = 0
+  for bytes in (file.strip_prefix(byte_order_mark) else file).split('\n') {
+    number += 1
+    text = bytes.trim().utf8() else fail LineError { number, message: "the line isn't UTF-8" }
+
+    // Names end up on a terminal, and a lone CR in a comment could hide the control after it.
+    if text.chars.any(char => char != '\t' and char.is_unsafe_to_print()) {
+      fail LineError { number, message: "the line has a character that can't be printed" }
+    }
+
+    var words = text.words().list()
+    if words.find_where(word => word.starts_with("#")) is some(comment) { words.truncate(comment) }
+    if not words.is_empty() { handle(Line { number, words }) }
+  }
+}
+
+const byte_order_mark = "\u{feff}"
