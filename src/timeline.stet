@@ -23,6 +23,65 @@ pub type Timeline {
   // oldest first, so this only grows, and those past its end are waiting.
   pub readonly settled: List<Standing> = [],
 }
+  claim @checks.size > 0 and @settled.size <= @marks.size
+
+  // A released result has an accepted control of every level before it and after it.
+  claim every position, standing in @settled {
+    if standing == :released {
+      every level in 0..@checks.size {
+        is_accepted_before(@marks, level, position) and is_accepted_after(@marks, level, position)
+      }
+    }
+  }
+
+  // A failure stands, and leaves every level unchecked, until there's a change after it.
+  claim @needs_correction == has_uncorrected_failure(@marks)
+  claim if @needs_correction {
+    every check in @checks { check == :unchecked }
+  }
+
+  // A waiting result already has its controls before it, and nothing has interrupted it since.
+  claim not @settled.has(:waiting)
+  claim if @checks.has(:unchecked) { @settled.size == @marks.size }
+  claim every position in @settled.size..@marks.size {
+    not interrupts(@marks[position])
+      and every level in 0..@checks.size { is_accepted_before(@marks, level, position) }
+  }
+
+  // The checks agree with what happened.
+  claim every level, check in @checks {
+    if check != :unchecked { is_accepted_before(@marks, level, @marks.size) }
+  }
+  claim every level, check in @checks {
+    if check is :accepted(at) { at < @marks.size and accepts(@marks[at], level) }
+  }
+
+spec fn accepts(mark: Mark, level: Int) -> Bool {
+  mark is :control(measured, :accepted) and measured == level
+}
+
+spec fn interrupts(mark: Mark) -> Bool { mark is :change | :control(_, :rejected) }
+
+spec fn is_accepted_before(marks: [Mark], level: Int, position: Int) -> Bool {
+  position <= marks.size and any at in 0..position {
+    accepts(marks[at], level) and every between in at..position { not interrupts(marks[between]) }
+  }
+}
+
+spec fn is_accepted_after(marks: [Mark], level: Int, position: Int) -> Bool {
+  position >= 0 and any at in position + 1..marks.size {
+    accepts(marks[at], level) and every between in position..at { not interrupts(marks[between]) }
+  }
+}
+
+spec fn has_uncorrected_failure(marks: [Mark]) -> Bool {
+  last = marks.last() else return false
+  match last {
+    :control(_, :rejected) => true
+    :change => false
+    else => has_uncorrected_failure(marks[..marks.size - 1])
+  }
+}
 
 pub fn Timeline.new(level_count: Size) -> Timeline {
   require level_count > 0
@@ -38,6 +97,19 @@ pub fn Timeline.standing(self, position: Size) -> Standing { @settled.get(positi
 
 pub fn Timeline.record(edit self, mark: Mark) {
   require if mark is :control(level, _) { level < @checks.size }
+
+  // Nothing that happened is forgotten, and nothing that was settled changes.
+  claim @marks == old @marks + [mark] and @checks.size == old @checks.size
+  claim @settled.starts_with(old @settled)
+
+  // A result isn't held back once every level's latest control is accepted and comes after it.
+  claim if mark is :control(_, :accepted) {
+    every waiting in old @settled.size..@marks.size {
+      if @checks.all(check => check is :accepted(at) and at > waiting) {
+        @standing(waiting) == :released
+      }
+    }
+  }
 
   position = @marks.size
   if @status() == :stopped {
@@ -69,6 +141,11 @@ pub fn Timeline.record(edit self, mark: Mark) {
 // Returns the position of the oldest among each level's latest controls, if all of those were
 // accepted. Otherwise they confirm nothing, and it returns 0.
 fn confirmed_until(checks: [Check]) -> Size {
+  claim result == 0 or checks.all(check => check is :accepted(at) and at >= result)
+  claim if checks.size > 0 and checks.all(check => check is :accepted(_)) {
+    checks.has(:accepted(result))
+  }
+
   var oldest: Size = 0
   for level, check in checks {
     :accepted(position) = check else return 0
