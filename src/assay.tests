@@ -1,0 +1,63 @@
+import ./plan_file
+
+fn low(value: Amount = 5) -> Event { :control("low", value) }
+fn high(value: Amount = 15) -> Event { :control("high", value) }
+
+fn replay(events: [Event]) -> Assay {
+  plans = plan_file.parse("""
+    assay glucose
+    level low mean 5 sd 0.2
+    level high mean 15 sd 0.5
+    warn 1-2s
+    reject 1-3s 2-2s R-4s 4x
+    """)
+  var assay = Assay.new(plans[0])
+  for event in events { assay.record(event) }
+  assay
+}
+
+fn broken_by_last(events: [Event]) -> List<Text> {
+  controls = replay(events).controls
+  controls[controls.size - 1].judgment.broken.map(rule => rule.name)
+}
+
+test "the worst rule that a control breaks decides the status" {
+  expect replay([low(), high(), low(5.4)]).status() == :trusted
+  expect replay([low(), high(), low(5.6)]).status() == :warned
+  expect replay([low(), high(), low(5.61)]).status() == :stopped
+  expect broken_by_last([low(5.61)]) == ["1-2s", "1-3s"]
+}
+
+test "two high controls in a row fail, across levels or within one" {
+  expect broken_by_last([low(5.5), high(16.1)]) == ["1-2s", "2-2s"]
+  expect broken_by_last([low(5.5), high(), low(5.5)]) == ["1-2s", "2-2s"]
+}
+
+test "a failure stays on record after repeats and a correction" {
+  var assay = replay([low(), high(), low(9), low(), high()])
+  expect assay.status() == :stopped
+
+  correction = each(Event.recalibration, Event.lot_change("B"))
+  for event in [correction, low(), high()] { assay.record(event) }
+  expect assay.status() == :trusted
+  expect assay.controls[2].judgment.verdict == :rejected
+}
+
+test "a run on one side carries on through a routine recalibration" {
+  expect broken_by_last([low(5.1), high(15.1), :recalibration, low(5.1), high(15.1)]) == ["4x"]
+}
+
+test "readings from before a correction aren't held against the assay" {
+  expect broken_by_last([low(9), :recalibration, low(5.5)]) == ["1-2s"]
+}
+
+test "the lot in use isn't a correction" {
+  var assay = replay([:lot_change("A"), low(9)])
+  expect assay.record(:lot_change("A")) fails :same_lot("A")
+  expect assay.timeline.needs_correction
+}
+
+test "an unknown level is refused" {
+  var assay = replay([])
+  expect assay.record(:control("mid", 5)) fails :unknown_level("mid")
+}

@@ -1,0 +1,28 @@
+// The control readings that an assay's rules look back over, and the verdict on each new one.
+import ./rules { Reading, Rule }
+import ./timeline { Verdict }
+
+pub type Chart {
+  pub readonly all_levels: List<Reading> = [],
+  pub readonly by_level: List<List<Reading>>,
+}
+
+pub data Judgment { verdict: Verdict, broken: List<Rule> }
+
+pub fn Chart.new(level_count: Size) -> Chart {
+  Chart { by_level: List.filled(level_count, List<Reading>()) }
+}
+
+pub fn Chart.add(edit self, level: Size, reading: Reading, lab_rules: [Rule]) -> Judgment {
+  require level < @by_level.size
+
+  @all_levels.push(reading)
+  @by_level[level].push(reading)
+  broken = lab_rules.filter(rule => rule.pattern.is_completed(@all_levels, @by_level[level]))
+  Judgment { verdict: verdict_for(broken), broken }
+}
+
+fn verdict_for(broken: [Rule]) -> Verdict {
+  if broken.is_empty() { return :accepted }
+  if broken.any(rule => rule.severity == :reject) { :rejected } else { :warned }
+}
