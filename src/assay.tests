@@ -2,6 +2,7 @@ import ./plan_file
 
 fn low(value: Amount = 5) -> Event { :control("low", value) }
 fn high(value: Amount = 15) -> Event { :control("high", value) }
+fn sample(name: Str, value: Str = "1") -> Event { :sample(name, value) }
 
 fn replay(events: [Event]) -> Assay {
   plans = plan_file.parse("""
@@ -60,4 +61,32 @@ test "the lot in use isn't a correction" {
 test "an unknown level is refused" {
   var assay = replay([])
   expect assay.record(:control("mid", 5)) fails :unknown_level("mid")
+}
+
+test "samples are sorted into the three lists" {
+  lists = replay([sample("a"), low(), high(), sample("b"), low(), sample("c"), high()]).lists()
+  expect lists == Lists {
+    released: [Sample { name: "b", value: "1", standing: :released }],
+    waiting: [Sample { name: "c", value: "1", standing: :waiting }],
+    rerun: [Sample { name: "a", value: "1", standing: :rerun(:measured_while_stopped) }],
+  }
+}
+
+test "a rerun releases the new value, and never the suspect one" {
+  var assay = replay([low(), high(), sample("a", "9.9"), low(9), :recalibration, low(), high()])
+  expect assay.sample("a") == Sample { name: "a", value: "9.9", standing: :rerun(:control_failed) }
+
+  assay.record(sample("a", "5.0"))
+  expect assay.sample("a") == Sample { name: "a", value: "5.0", standing: :waiting }
+
+  for event in [low(), high()] { assay.record(event) }
+  rerun = Sample { name: "a", value: "5.0", standing: :released }
+  expect assay.lists() == Lists { released: [rerun], waiting: [], rerun: [] }
+}
+
+test "a released or waiting sample can't be measured again" {
+  var assay = replay([low(), high(), sample("a"), low(), high(), sample("b")])
+  name = each("a", "b")
+  expect assay.record(sample(name, "2")) fails :already_measured(_)
+  expect assay.sample(name)?.value == "1"
 }
