@@ -1,8 +1,8 @@
 // One assay's record: its controls, its reagent lot and its samples.
 import ./chart { Chart, Judgment }
 import ./plan { Plan }
-import ./rules { Amount, Reading }
-import ./timeline { Standing, Status, Timeline }
+import ./rules { Amount, Limit, Reading }
+import ./timeline { Mark, Standing, Status, Timeline }
 
 // A sample's value is only passed on, so it can be any text, such as "5.40", "<0.1" or "positive".
 pub type Event =
@@ -43,6 +43,9 @@ pub type Assay {
   pub readonly chart: Chart,
 }
   claim @timeline.checks.size == @plan.levels.size and @chart.by_level.size == @plan.levels.size
+  claim every _, measurement in @measurements {
+    @timeline.marks.get(measurement.position) == :sample
+  }
 
 pub fn Assay.new(take assay_plan: Plan) -> Assay {
   level_count = assay_plan.levels.size
@@ -59,16 +62,84 @@ fn Assay.describe(self, name: Str, measurement: Measurement) -> Sample {
 }
 
 pub fn Assay.lists(self) -> Lists {
-  samples = @measurements.map((name, measurement) => @describe(name, measurement))
-  Lists {
-    released: samples.filter(sample => sample.standing is :released),
-    waiting: samples.filter(sample => sample.standing is :waiting),
-    rerun: samples.filter(sample => sample.standing is :rerun(_)),
+  // Every sample is in exactly one list, once, and nothing else is in any.
+  claim every name: Text {
+    times_listed(result.released, name)
+        + times_listed(result.waiting, name)
+        + times_listed(result.rerun, name)
+      == if @measurements.has(name) { 1 } else { 0 }
   }
+
+  // It's listed under its own standing, with its latest value.
+  claim every listed in result.released {
+    @sample(listed.name) == listed and listed.standing == :released
+  }
+
+  claim every listed in result.waiting {
+    @sample(listed.name) == listed and listed.standing == :waiting
+  }
+
+  claim every listed in result.rerun {
+    @sample(listed.name) == listed and listed.standing is :rerun(_)
+  }
+
+  var lists = Lists { released: [], waiting: [], rerun: [] }
+  for name, measurement in @measurements {
+    sample = @describe(name, measurement)
+    match sample.standing {
+      :released => lists.released.push(sample)
+      :waiting => lists.waiting.push(sample)
+      :rerun(_) => lists.rerun.push(sample)
+    }
+  }
+
+  lists
 }
+
+spec fn times_listed(list: [Sample], name: Str) -> Int { list.count(sample => sample.name == name) }
 
 // Records the next thing that happened.
 pub fn Assay.record(edit self, event: Event) fails Refusal {
+  claim if fails { identical(self, old self) }
+  claim fails == match event {
+    :control(name, _) => not @plan.levels.any(level => level.name == name)
+    :sample(name, _) =>
+      (old self).sample(name) is some(earlier) and earlier.standing is :released | :waiting
+    :lot_change(lot) => old @lot == lot
+    :recalibration => false
+  }
+
+  // No control is ever struck from the record, or judged again.
+  claim @controls.starts_with(old @controls)
+
+  // Nothing but a recalibration or a new lot corrects a failure.
+  claim if old @timeline.needs_correction and event is :control(_, _) | :sample(_, _) {
+    @timeline.needs_correction and @status() == :stopped
+  }
+
+  // No sample is lost. A released one never changes, and a suspect one only by being rerun.
+  claim every name: Text {
+    if (old self).sample(name) is some(before) {
+      match before.standing {
+        :released => @sample(name) == before
+        :waiting => @sample(name)?.value == before.value
+        :rerun(_) => @sample(name) == before or (event is :sample(rerun, _) and rerun == name)
+      }
+    }
+  }
+
+  // A new measurement takes the newest position, so earlier controls can't release it.
+  claim if succeeds and event is :sample(name, value) {
+    @measurements.get(name) == Measurement { value, position: old @timeline.marks.size }
+  }
+
+  // The timeline is told exactly what happened, so its claims hold of the real events.
+  claim if succeeds {
+    @timeline.marks.last() is some(mark)
+      and @timeline.marks == old @timeline.marks + [mark]
+      and @is_mark_of(event, mark)
+  }
+
   match event {
     :control(level, value) => @measure_control(level, value)
     :sample(name, value) => @measure_sample(name, value)
@@ -82,7 +153,37 @@ pub fn Assay.record(edit self, event: Event) fails Refusal {
   }
 }
 
+spec fn Assay.is_mark_of(self, event: Event, mark: Mark) -> Bool {
+  match event {
+    :control(name, value) => mark is :control(level, verdict)
+      and @plan.levels.get(level) is some(known)
+      and known.name == name
+      and @controls.last() is some(control)
+      and control.judgment.verdict == verdict
+      and control.reading == Reading { value, target: known.target }
+    :sample(_, _) => mark == :sample
+    :lot_change(_) | :recalibration => mark == :change
+  }
+}
+
+spec fn is_past(reading: Reading, limit: Limit) -> Bool {
+  offset = reading.value.units - reading.target.mean.units
+  max(offset, -offset) * 100 > limit.units * reading.target.sd.units
+}
+
 fn Assay.measure_control(edit self, name: Str, value: Amount) fails Refusal {
+  // A control that's past a single-control limit, such as 1-3s, is never accepted, whatever came
+  // before it. If that's a rejection limit, the assay stops.
+  claim if succeeds and @controls.last() is some(control) {
+    every rule in @plan.rules {
+      if rule.pattern is :shift(shift)
+          and shift.count == 1
+          and is_past(control.reading, shift.limit) {
+        control.judgment.verdict != :accepted and (rule.severity == :warn or @status() == :stopped)
+      }
+    }
+  }
+
   level = @plan.levels.find_where(known => known.name == name) else fail :unknown_level(name)
   reading = Reading { value, target: @plan.levels[level].target }
   judgment = @chart.add(level, reading, @plan.rules)

@@ -16,6 +16,16 @@ pub fn Chart.new(level_count: Size) -> Chart {
 pub fn Chart.add(edit self, level: Size, reading: Reading, lab_rules: [Rule]) -> Judgment {
   require level < @by_level.size
 
+  claim @all_levels == old @all_levels + [reading] and @by_level.size == old @by_level.size
+  claim @by_level[level] == (old @by_level)[level] + [reading]
+
+  // A control is accepted if it breaks no rule, and rejected if it breaks a rejection rule.
+  claim (result.verdict == :accepted)
+    == every rule in lab_rules { not rule.pattern.is_completed(@all_levels, @by_level[level]) }
+  claim (result.verdict == :rejected) == any rule in lab_rules {
+    rule.severity == :reject and rule.pattern.is_completed(@all_levels, @by_level[level])
+  }
+
   @all_levels.push(reading)
   @by_level[level].push(reading)
   broken = lab_rules.filter(rule => rule.pattern.is_completed(@all_levels, @by_level[level]))
