@@ -1,21 +1,4 @@
-import ./plan_file
-
-fn low(value: Amount = 5) -> Event { :control("low", value) }
-fn high(value: Amount = 15) -> Event { :control("high", value) }
-fn sample(name: Str, value: Str = "1") -> Event { :sample(name, value) }
-
-fn replay(events: [Event]) -> Assay {
-  plans = plan_file.parse("""
-    assay glucose
-    level low mean 5 sd 0.2
-    level high mean 15 sd 0.5
-    warn 1-2s
-    reject 1-3s 2-2s R-4s 4x
-    """)
-  var assay = Assay.new(plans[0])
-  for event in events { assay.record(event) }
-  assay
-}
+import ./helpers { high, low, replay, sample }
 
 fn broken_by_last(events: [Event]) -> List<Text> {
   controls = replay(events).controls

@@ -1,0 +1,21 @@
+// A two-level assay and its events, for the tests of several modules.
+import ./assay { Assay, Event }
+import ./plan_file
+import ./rules
+
+pub fn low(value: rules.Amount = 5) -> Event { :control("low", value) }
+pub fn high(value: rules.Amount = 15) -> Event { :control("high", value) }
+pub fn sample(name: Str, value: Str = "1") -> Event { :sample(name, value) }
+
+pub fn replay(events: [Event]) -> Assay {
+  plans = plan_file.parse("""
+    assay glucose
+    level low mean 5 sd 0.2
+    level high mean 15 sd 0.5
+    warn 1-2s
+    reject 1-3s 2-2s R-4s 4x
+    """)
+  var glucose = Assay.new(plans[0])
+  for event in events { glucose.record(event) }
+  glucose
+}
