@@ -1,0 +1,61 @@
+import ./assay { Sample }
+import ./lab { RepeatedAssay }
+import ./plan_file
+
+const two_assays = """
+  assay a
+  level mid mean 10 sd 1
+  reject 1-3s
+  assay b
+  level mid mean 50 sd 1
+  reject 1-3s
+  """
+
+fn replayed(log: Str) -> Lab {
+  var bench = Lab.new(plan_file.parse(two_assays))
+  replay(edit bench, log)
+  bench
+}
+
+fn problem(log: Str) -> Text {
+  _ = replayed(log) catch error { return "{error}" }
+  "none"
+}
+
+test "interleaved assays keep their own controls, lots and samples" {
+  assays = replayed("""
+    lot a A-1
+    control a mid 10
+    control b mid 50
+    sample a S1 <0.10
+    sample b S1 7
+    control b mid 10
+    recalibrate b
+    control a mid 10
+    """).assays
+  expect assays["a"].sample("S1") == Sample { name: "S1", value: "<0.10", standing: :released }
+  expect assays["b"].sample("S1")?.standing == :rerun(:control_failed)
+  expect assays["a"].lot == "A-1" and assays["b"].lot is none
+  expect not assays["b"].timeline.needs_correction
+}
+
+test "a lab can't have two assays of one name" {
+  plans = plan_file.parse(two_assays)
+  expect Lab.new(plans + plans) fails RepeatedAssay { name: "a" }
+}
+
+test "a line of the wrong shape is reported" {
+  expect problem("control a mid") == "line 1: expected: control ASSAY LEVEL NUMBER"
+  expect problem("sample a S1 5 mg") == "line 1: expected: sample ASSAY NAME VALUE"
+  expect problem("lot a #12") == "line 1: expected: lot ASSAY NAME"
+  expect problem("recalibrate") == "line 1: expected: recalibrate ASSAY"
+  expect problem("contrl a mid 99") == "line 1: expected control, sample, lot or recalibrate"
+}
+
+test "a refused event is reported" {
+  expect problem("recalibrate c") == "line 1: the plan has no assay named c"
+  expect problem("control a low 1") == "line 1: the assay has no control level named low"
+  expect problem("lot a A\nlot a A") == "line 2: lot A is already in use"
+  expect problem("control a mid 10\nsample a S1 1\nsample a S1 2")
+    == "line 3: sample S1 isn't due for a rerun, so a second measurement needs a name of its own"
+}
