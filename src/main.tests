@@ -1,0 +1,64 @@
+// These tests run the real main on a simulated machine.
+import server/scenarios { CommandResult, run_command }
+
+const demo_plan: Str = embed "../demo/plan.txt"
+const demo_log: Str = embed "../demo/log.txt"
+const demo_report: Str = embed "../demo/report.txt"
+
+fn with_demo(scene: fn()) {
+  scenarios.run(main, autostart: false, files: [("plan", demo_plan), ("log", demo_log)], scene)
+}
+
+test "the demo is reported, from a file or from standard input" with scenarios {
+  with_demo(() => {
+    expect run_command("plan log") == CommandResult { stdout: demo_report }
+    expect run_command("plan", input: demo_log) == CommandResult { stdout: demo_report }
+  })
+}
+
+test "a result left waiting at a lot change is to be rerun" with scenarios {
+  with_demo(() => {
+    expect run_command("plan", input: demo_log + "lot protein P-2").stdout.contains("""
+      protein (lot P-2): stopped
+        To be rerun
+          S1  0.64  the lot or calibration changed while it was waiting
+      """)
+  })
+}
+
+test "nothing is released from a log with a mistake in it" with scenarios {
+  with_demo(() => {
+    expect run_command("plan", input: demo_log + "control glucos low 9") == CommandResult {
+      exit_code: 1,
+      stderr: "standing: standard input: line 17: the plan has no assay named glucos\n",
+    }
+  })
+}
+
+test "the file that's at fault is named" with scenarios {
+  with_demo(() => {
+    expect run_command("log plan")
+      == CommandResult { exit_code: 1, stderr: "standing: log: line 1: expected: assay NAME\n" }
+    expect run_command("plan x")
+      == CommandResult { exit_code: 2, stderr: "standing: \"x\": no such file or folder\n" }
+  })
+}
+
+// Changes one byte, or cuts the file off there.
+fn damaged(file: Str, position: u16, new_byte: u8?) -> List<u8> {
+  var bytes = copy file.bytes
+  index = Int(position) % bytes.size
+  if new_byte is some(byte) { bytes[index] = byte } else { bytes.truncate(index) }
+  bytes
+}
+
+test "a damaged plan is read or refused, without a panic" (position: u16, new_byte: u8?) {
+  plans = plan_file.parse(damaged(demo_plan, position, new_byte)) catch _ { return }
+  expect report.render(Lab.new(plans)).contains(": stopped\n")
+}
+
+test "a damaged log is read or refused, without a panic" (position: u16, new_byte: u8?) {
+  var bench = Lab.new(plan_file.parse(demo_plan))
+  log_file.replay(edit bench, damaged(demo_log, position, new_byte)) catch _ { return }
+  expect report.render(bench).starts_with("glucose")
+}

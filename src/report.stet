@@ -1,0 +1,94 @@
+// Writes a lab's standing for people to read.
+import unicode
+import ./assay { Assay, Sample }
+import ./lab { Lab }
+import ./rules { Reading }
+import ./steps { Step, next_steps }
+import ./timeline { RerunReason, Verdict }
+
+pub fn render(subject: Lab) -> Text {
+  subject.assays.map((_, each_assay) => render_assay(each_assay)).join("\n")
+}
+
+fn render_assay(subject: Assay) -> Text {
+  lot = if subject.lot is some(name) { " (lot {name})" } else { "" }
+  lists = subject.lists()
+  "{subject.plan.name}{lot}: {subject.status().name}\n"
+    + section("Released", lists.released.map(sample_row))
+    + section("Waiting", lists.waiting.map(sample_row))
+    + section("To be rerun", lists.rerun.map(sample_row))
+    + section("Failed controls", control_rows(subject, :rejected))
+    + section("Warnings", control_rows(subject, :warned))
+    + section("Next steps", step_rows(next_steps(subject)))
+}
+
+// A section with no rows is left out.
+fn section(title: Str, rows: [List<Text>]) -> Text {
+  if rows.is_empty() { return "" }
+
+  var text = "  {title}\n"
+  for line in unicode.format_table(rows, []).lines() { text.add("    {line}\n") }
+  text
+}
+
+fn sample_row(sample: Sample) -> List<Text> {
+  var row: List<Text> = [sample.name, sample.value]
+  if sample.standing is :rerun(reason) { row.push(explain(reason)) }
+  row
+}
+
+table explain(reason: RerunReason) -> Str {
+  :measured_while_stopped => "measured while the assay was stopped"
+  :control_failed         => "a control failed while it was waiting"
+  :setup_changed          => "the lot or calibration changed while it was waiting"
+}
+
+fn control_rows(subject: Assay, verdict: Verdict) -> List<List<Text>> {
+  var rows = List<List<Text>>()
+  for index, control in subject.controls {
+    if control.judgment.verdict != verdict { continue }
+    rows.push([
+      "control {index + 1}",
+      control.level,
+      control.reading.value.text().without_trailing_zeros(),
+      distance_text(control.reading),
+      "broke {control.judgment.broken.map(rule => rule.name).join(", ")}",
+    ])
+  }
+
+  rows
+}
+
+// This rounds away from zero, so that a control that's just past a limit doesn't seem to be on it.
+fn distance_text(reading: Reading) -> Text {
+  offset = i128(reading.value.units) - reading.target.mean.units
+  sd = reading.target.sd.units
+  hundredths = (offset.abs() * 100 + sd - 1) / sd
+  sign = if offset < 0 { "-" } else { "+" }
+  "{sign}{hundredths / 100}.{Int(hundredths % 100).zero_pad(2)} SD"
+}
+
+fn step_rows(pending: [Step]) -> List<List<Text>> {
+  var rows = List<List<Text>>()
+  for index, step in pending { rows.push(["{index + 1}. {instruction(step)}"]) }
+  rows
+}
+
+fn instruction(step: Step) -> Text {
+  match step {
+    :correct => "Recalibrate, or change the reagent lot. Repeating the control isn't enough."
+    :pass_control(level) => "Pass the {level} control with no warning."
+    :rerun(samples) => "Rerun {samples.join(", ")}."
+  }
+}
+
+test "a distance is rounded away from the target" {
+  target = rules.Target { mean: 5, sd: 0.2 }
+  expect distance_text(Reading { value: 5.6, target }) == "+3.00 SD"
+  expect distance_text(Reading { value: 5.600001, target }) == "+3.01 SD"
+  expect distance_text(Reading { value: 4.999999, target }) == "-0.01 SD"
+}
+
+test "any reading has a distance" (reading: Reading) {
+  expect distance_text(reading).starts_with("-") == (reading.value < reading.target.mean)
+}
