@@ -20,15 +20,20 @@ pub fn Chart.add(edit self, level: Size, reading: Reading, lab_rules: [Rule]) ->
   claim @by_level[level] == (old @by_level)[level] + [reading]
 
   // A control is accepted if it breaks no rule, and rejected if it breaks a rejection rule.
-  claim (result.verdict == :accepted)
-    == every rule in lab_rules { not rule.pattern.is_completed(@all_levels, @by_level[level]) }
+  claim (result.verdict == :accepted) == every rule in lab_rules {
+    not rule.pattern.is_completed(@all_levels, @by_level[level], @by_level.size)
+  }
+
   claim (result.verdict == :rejected) == any rule in lab_rules {
-    rule.severity == :reject and rule.pattern.is_completed(@all_levels, @by_level[level])
+    rule.severity == :reject
+      and rule.pattern.is_completed(@all_levels, @by_level[level], @by_level.size)
   }
 
   @all_levels.push(reading)
   @by_level[level].push(reading)
-  broken = lab_rules.filter(rule => rule.pattern.is_completed(@all_levels, @by_level[level]))
+  broken = lab_rules.filter(
+    rule => rule.pattern.is_completed(@all_levels, @by_level[level], @by_level.size)
+  )
   Judgment { verdict: verdict_for(broken), broken }
 }
 

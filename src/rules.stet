@@ -20,7 +20,7 @@ pub type TrendLength = Int where it >= 2
 
 pub type Pattern =
   | shift(Shift)
-  | range(Limit)        // Two in a row lie beyond opposite edges of a centered band this wide.
+  | range(Limit)        // Two in a round lie beyond opposite edges of a centered band this wide.
   | trend(TrendLength)  // This many controls of one level keep rising, or keep falling.
 
 pub type Severity = warn | reject
@@ -49,11 +49,13 @@ fn ends_in_shift(series: [Reading], shift: Shift) -> Bool {
   recent.count(reading => reading.side_beyond(shift.limit) == side) >= shift.count
 }
 
-fn ends_in_range(series: [Reading], width: Limit) -> Bool {
-  [previous, latest] = series.last_items(2) else return false
-  previous_side = previous.side_beyond(width, divisor: 2) else return false
-  latest_side = latest.side_beyond(width, divisor: 2) else return false
-  previous_side != latest_side
+// This looks back over a whole round of controls, so that a good middle level can't hide a spread
+// between the low and the high one.
+fn ends_in_range(series: [Reading], width: Limit, level_count: Size) -> Bool {
+  latest = series.last() else return false
+  side = latest.side_beyond(width, divisor: 2) else return false
+  round = series.last_items(max(level_count, 2))
+  round.any(reading => reading.side_beyond(width, divisor: 2) is some(other) and other != side)
 }
 
 fn ends_in_trend(series: [Reading], length: TrendLength) -> Bool {
@@ -71,10 +73,15 @@ fn ends_in_trend(series: [Reading], length: TrendLength) -> Bool {
 
 // Says whether the latest control completes this pattern. Both series end with that control:
 // `all_levels` has the assay's controls in order, and `same_level` just those of its level.
-pub fn Pattern.is_completed(self, all_levels: [Reading], same_level: [Reading]) -> Bool {
+pub fn Pattern.is_completed(
+  self,
+  all_levels: [Reading],
+  same_level: [Reading],
+  level_count: Size,
+) -> Bool {
   match self {
     :shift(shift) => ends_in_shift(all_levels, shift) or ends_in_shift(same_level, shift)
-    :range(width) => ends_in_range(all_levels, width)
+    :range(width) => ends_in_range(all_levels, width, level_count)
     :trend(length) => ends_in_trend(same_level, length)
   }
 }

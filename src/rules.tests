@@ -4,7 +4,7 @@ fn series(values: [Amount]) -> List<Reading> {
 }
 
 fn completes(pattern: Pattern, values: [Amount]) -> Bool {
-  pattern.is_completed(series(values), series(values))
+  pattern.is_completed(series(values), series(values), 1)
 }
 
 const two_high: Pattern = :shift(Shift { count: 2, window: 2, limit: 2 })
@@ -47,6 +47,11 @@ test "a range needs a control beyond each edge" {
   expect not completes(:range(4), [2.1, 0, -2.1])
 }
 
+test "with three levels, a range may span the middle one" {
+  expect Pattern.range(4).is_completed(series([2.1, 0, -2.1]), series([-2.1]), 3)
+  expect not Pattern.range(4).is_completed(series([2.1, 0, 0, -2.1]), series([2.1, -2.1]), 3)
+}
+
 test "a tie or a turn ends a trend" {
   expect completes(:trend(3), [5, -1, 0, 1])
   expect completes(:trend(3), [1, 0.5, 0.4])
@@ -58,12 +63,12 @@ test "a tie or a turn ends a trend" {
 
 test "shifts are sought in both series, ranges across levels and trends within one" {
   alone = series([3])
-  expect two_high.is_completed(series([3, 3]), alone)
-  expect two_high.is_completed(series([3, 0, 3]), series([3, 3]))
-  expect Pattern.range(4).is_completed(series([-3, 3]), alone)
-  expect not Pattern.range(4).is_completed(series([-3, 0, 3]), series([-3, 3]))
-  expect Pattern.trend(3).is_completed(series([1, 2, 0, 3]), series([1, 2, 3]))
-  expect not Pattern.trend(3).is_completed(series([1, 2, 3]), alone)
+  expect two_high.is_completed(series([3, 3]), alone, 2)
+  expect two_high.is_completed(series([3, 0, 3]), series([3, 3]), 2)
+  expect Pattern.range(4).is_completed(series([-3, 3]), alone, 2)
+  expect not Pattern.range(4).is_completed(series([-3, 0, 3]), series([-3, 3]), 2)
+  expect Pattern.trend(3).is_completed(series([1, 2, 0, 3]), series([1, 2, 3]), 2)
+  expect not Pattern.trend(3).is_completed(series([1, 2, 3]), alone, 2)
 }
 
 test "no controls complete no pattern" (pattern: Pattern) { expect not completes(pattern, []) }
