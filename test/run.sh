@@ -1,0 +1,36 @@
+#!/bin/sh
+# Tries the built program, $PROGRAM, on a very long log and on output that can't be written.
+set -eu
+
+cat > plan <<END
+assay a
+level low mean 10 sd 1
+level high mean 50 sd 2
+warn 1-2s
+reject 1-3s 2-2s R-4s 4-1s 10x 7T
+END
+
+# Of 50,000 batches of 10 samples, every hundredth fails. The last five samples are left waiting.
+awk 'BEGIN {
+  controls = "control a low 10\ncontrol a high 50"
+  print controls
+  for (batch = 1; batch <= 50000; batch++) {
+    for (i = 0; i < 10; i++) print "sample a S" batch "-" i, i
+    if (batch % 100 == 0) print "control a low 14\nrecalibrate a"
+    print controls
+  }
+  for (i = 0; i < 5; i++) print "sample a last-" i, i
+}' > log
+
+"$PROGRAM" plan log > report
+awk '/^    / { rows[title]++; next } { title = $1 }
+  END { print rows["Released"], rows["Waiting"], rows["To"], rows["Failed"] }' report > counts
+echo "495000 5 5000 500" | diff - counts
+
+cat log | "$PROGRAM" plan | cmp - report
+
+if [ -w /dev/full ]; then
+  code=0
+  "$PROGRAM" plan < /dev/null > /dev/full 2> error || code=$?
+  [ "$code" = 3 ] || { echo "expected exit code 3, but got $code: $(cat error)"; exit 1; }
+fi
