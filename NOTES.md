@@ -20,3 +20,22 @@
 4. Every sample is in exactly one list: released, waiting or to be rerun.
 5. A released result is never changed or taken back.
 6. What happens to one assay never affects another.
+
+## Other rules
+- A control exactly on a limit is within it. One exactly on the mean ends a run on one side, and two
+  equal values end a trend.
+- A round, for `R-4s`, is the last controls measured: as many as there are levels, and at least two.
+  Samples between them don't end it.
+- The rules look back through routine recalibrations and lot changes. They start afresh only at the
+  one that corrects a failure.
+- Controls are judged while an assay is stopped too, and a failure after a correction needs another.
+- A level's mean and SD hold for the whole log, whatever the reagent lot.
+- Naming the lot that's in use is refused. An assay's first `lot` line always counts as a change.
+- Measuring a waiting or released sample again is refused, so a replicate needs a name of its own.
+- Names are single words, compared exactly. A sample's name belongs to its assay, so S1 can be
+  released for glucose and waiting for protein.
+- A sample's value is any one word, and is printed as it was written.
+- Means, SDs and control values are exact, with up to 6 decimal places and a size of up to about
+  9 trillion. A rule's limit has up to 2 places. Anything more is refused, and never rounded.
+- The report rounds a control's distance away from zero, lists samples in the order in which they
+  were first measured, and leaves out empty sections.

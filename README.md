@@ -1,4 +1,100 @@
 # Lab Control Run Standing
 
 Replays a lab's control measurements through warning and rejection rules, and decides which sample
-results may be released and which must be rerun.
+results may be released and which must be rerun. It's a Stet library, with a small command.
+
+    stet build -o tmp/standing
+    tmp/standing demo/plan.txt demo/log.txt
+
+That prints [demo/report.txt](demo/report.txt): each assay's status, its three lists of samples, its
+failed and warned controls (numbered in the order that the assay measured them), and the steps
+needed to resume. With no log named, it reads standard input.
+
+It exits with 0 once the report is printed, even if an assay is stopped. A mistake in either file
+gives its line number, no report and exit code 1. A wrong command line or an unreadable file gives
+2, and lost output 3.
+
+## The plan
+    assay glucose
+      level low   mean 5.0   sd 0.2
+      level high  mean 15.0  sd 0.5
+      warn 1-2s
+      reject 1-3s 2-2s R-4s 4-1s 10x
+
+Each assay needs at least one control level and one rejection rule. Rules are in Westgard notation,
+with any numbers:
+
+| Rule | It's broken when | Among the controls of |
+|-|-|-|
+| `1-3s` | a control is more than 3 SD from its mean | |
+| `2-2s` | 2 in a row are more than 2 SD out on the same side | all levels, or one |
+| `2of3-2s` | 2 of the last 3 are, including the latest | all levels, or one |
+| `10x` | 10 in a row are on the same side of the mean | all levels, or one |
+| `R-4s` | one is above +2 SD and another below -2 SD, within a round | all levels |
+| `7T` | 7 in a row keep rising, or keep falling | one level |
+
+## The log
+It has a line for each thing that happened, in order. In both files, a word that begins with `#`
+starts a comment.
+
+    lot glucose G-101
+    recalibrate glucose
+    control glucose low 5.1
+    control glucose high 14.8
+    sample glucose S1 5.4
+
+## How it decides
+A control is *accepted* if it breaks no rule at all. An assay is:
+- **stopped** at first, and after a failed control, a recalibration or a lot change, until every
+  level has been accepted again. After a failure, controls only count once the assay has been
+  recalibrated or given a new lot.
+- **warned** if it isn't stopped, but some level's latest control broke a warning rule.
+- **trusted** otherwise.
+
+A sample is:
+- **released** once every level has been measured after it, with the latest of each accepted.
+- **to be rerun** if the assay was stopped when it was measured, or stops before its release. So run
+  controls *before* a routine recalibration or lot change too. Log a rerun under the same name.
+- **waiting** otherwise.
+
+## The library
+Start from src/lab.stet. The library reads no files, and you can build a plan with `Plan.new` in
+place of parsing one. In a file beside it:
+
+```stet
+import ./lab { Lab }
+import ./plan_file
+import ./steps
+
+fn main() {
+  var bench = Lab.new(plan_file.parse("assay glucose\nlevel low mean 5 sd 0.2\nreject 1-3s"))
+  bench.record("glucose", :control("low", 5.1))
+  bench.record("glucose", :sample("S1", "5.4"))
+
+  glucose = bench.assays["glucose"]
+  Console.print(glucose.status().name)               // trusted
+  Console.print(glucose.lists().waiting[0].name)     // S1
+  Console.print("{steps.next_steps(glucose).size}")  // 1, which is to pass the low control
+}
+```
+
+## How far to trust it
+Proved, for every plan and every order of events:
+- A released result has an accepted control of every level before it and after it, with no failed
+  control, lot change or recalibration in between.
+- A control is accepted exactly when no rule's pattern is found, and rejected exactly when a
+  rejection rule's is, which stops the assay. A control past a limit such as `1-3s` is always
+  found. Finding the patterns that span several controls is only tested.
+- No control is ever struck from the record or judged again. After a failure, no number of repeats
+  restarts the assay, and a suspect sample stays suspect until it's measured again.
+- Every sample is in exactly one list, once.
+- A released result is never changed or taken back.
+- An event changes no other assay, and a refused event changes nothing.
+
+Only tested:
+- The longer patterns, the moves between statuses, and that results are released as soon as they may
+  be. These are compared with a separate, slow model on random logs.
+- That following the next steps, with good controls, releases every sample.
+- Reading the two files, passing each event to its assay, and printing the report.
+
+[NOTES.md](NOTES.md) has the open questions and the finer rules.
