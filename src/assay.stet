@@ -100,6 +100,7 @@ spec fn times_listed(list: [Sample], name: Str) -> Int { list.count(sample => sa
 
 // Records the next thing that happened.
 pub fn Assay.record(edit self, event: Event) fails Refusal {
+  claim identical(@plan, old @plan)
   claim if fails { identical(self, old self) }
   claim fails == match event {
     :control(name, _) => not @plan.levels.any(level => level.name == name)
@@ -161,6 +162,8 @@ spec fn Assay.is_mark_of(self, event: Event, mark: Mark) -> Bool {
       and @controls.last() is some(control)
       and control.judgment.verdict == verdict
       and control.reading == Reading { value, target: known.target }
+      and @chart.all_levels.last() == control.reading
+      and @chart.is_right_verdict(verdict, level, @plan.rules)
     :sample(_, _) => mark == :sample
     :lot_change(_) | :recalibration => mark == :change
   }

@@ -18,16 +18,7 @@ pub fn Chart.add(edit self, level: Size, reading: Reading, lab_rules: [Rule]) ->
 
   claim @all_levels == old @all_levels + [reading] and @by_level.size == old @by_level.size
   claim @by_level[level] == (old @by_level)[level] + [reading]
-
-  // A control is accepted if it breaks no rule, and rejected if it breaks a rejection rule.
-  claim (result.verdict == :accepted) == every rule in lab_rules {
-    not rule.pattern.is_completed(@all_levels, @by_level[level], @by_level.size)
-  }
-
-  claim (result.verdict == :rejected) == any rule in lab_rules {
-    rule.severity == :reject
-      and rule.pattern.is_completed(@all_levels, @by_level[level], @by_level.size)
-  }
+  claim @is_right_verdict(result.verdict, level, lab_rules)
 
   @all_levels.push(reading)
   @by_level[level].push(reading)
@@ -35,6 +26,20 @@ pub fn Chart.add(edit self, level: Size, reading: Reading, lab_rules: [Rule]) ->
     rule => rule.pattern.is_completed(@all_levels, @by_level[level], @by_level.size)
   )
   Judgment { verdict: verdict_for(broken), broken }
+}
+
+// The latest control is accepted if it breaks no rule, and rejected if it breaks a rejection rule.
+pub spec fn Chart.is_right_verdict(self, verdict: Verdict, level: Int, lab_rules: [Rule]) -> Bool {
+  same_level = @by_level.get(level) else return false
+  breaks_a_rule = any rule in lab_rules {
+    rule.pattern.is_completed(@all_levels, same_level, @by_level.size)
+  }
+
+  breaks_a_rejection_rule = any rule in lab_rules {
+    rule.severity == :reject and rule.pattern.is_completed(@all_levels, same_level, @by_level.size)
+  }
+
+  (verdict != :accepted) == breaks_a_rule and (verdict == :rejected) == breaks_a_rejection_rule
 }
 
 fn verdict_for(broken: [Rule]) -> Verdict {
