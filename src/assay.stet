@@ -48,8 +48,19 @@ pub type Assay {
   }
 
 pub fn Assay.new(take assay_plan: Plan) -> Assay {
+  claim result.is_new(old assay_plan)
+
   level_count = assay_plan.levels.size
   Assay { plan: assay_plan, timeline: Timeline.new(level_count), chart: Chart.new(level_count) }
+}
+
+// The assay has this plan, and nothing has happened to it yet.
+pub spec fn Assay.is_new(self, assay_plan: Plan) -> Bool {
+  identical(@plan, assay_plan)
+    and @lot is none
+    and @controls.is_empty()
+    and @measurements.is_empty()
+    and @timeline.marks.is_empty()
 }
 
 pub fn Assay.status(self) -> Status { @timeline.status() }
@@ -116,6 +127,14 @@ pub fn Assay.record(edit self, event: Event) fails Refusal {
   // Nothing but a recalibration or a new lot corrects a failure.
   claim if old @timeline.needs_correction and event is :control(_, _) | :sample(_, _) {
     @timeline.needs_correction and @status() == :stopped
+  }
+
+  // The lot in use is the last one that was named.
+  claim @lot == if succeeds and event is :lot_change(lot) { lot } else { old @lot }
+
+  // A failure is never corrected while the calibration and the lot both stay as they were.
+  claim if old @timeline.needs_correction and not @timeline.needs_correction {
+    event == :recalibration or @lot != old @lot
   }
 
   // No sample is lost. A released one never changes, and a suspect one only by being rerun.

@@ -41,6 +41,21 @@ test "the lot in use isn't a correction" {
   expect assay.timeline.needs_correction
 }
 
+test "the lot in use is remembered through a recalibration" {
+  var assay = replay([:lot_change("A"), each(low(), low(9)), :recalibration, low(9)])
+  expect assay.record(:lot_change("A")) fails :same_lot("A")
+  expect assay.lot == "A" and assay.timeline.needs_correction
+}
+
+test "a second lot takes the place of the first" {
+  var assay = replay([:lot_change("A"), :lot_change("B"), low(9)])
+  expect assay.record(:lot_change("B")) fails :same_lot("B")
+  expect assay.lot == "B" and assay.timeline.needs_correction
+
+  assay.record(:lot_change("A"))
+  expect assay.lot == "A" and not assay.timeline.needs_correction
+}
+
 test "an unknown level is refused" {
   var assay = replay([])
   expect assay.record(:control("mid", 5)) fails :unknown_level("mid")
