@@ -182,7 +182,7 @@ spec fn Assay.is_mark_of(self, event: Event, mark: Mark) -> Bool {
       and control.judgment.verdict == verdict
       and control.reading == Reading { value, target: known.target }
       and @chart.all_levels.last() == control.reading
-      and @chart.is_right_verdict(verdict, level, @plan.rules)
+      and @chart.is_right(control.judgment, level, @plan.rules)
     :sample(_, _) => mark == :sample
     :lot_change(_) | :recalibration => mark == :change
   }

@@ -18,7 +18,7 @@ pub fn Chart.add(edit self, level: Size, reading: Reading, lab_rules: [Rule]) ->
 
   claim @all_levels == old @all_levels + [reading] and @by_level.size == old @by_level.size
   claim @by_level[level] == (old @by_level)[level] + [reading]
-  claim @is_right_verdict(result.verdict, level, lab_rules)
+  claim @is_right(result, level, lab_rules)
 
   @all_levels.push(reading)
   @by_level[level].push(reading)
@@ -28,18 +28,23 @@ pub fn Chart.add(edit self, level: Size, reading: Reading, lab_rules: [Rule]) ->
   Judgment { verdict: verdict_for(broken), broken }
 }
 
-// The latest control is accepted if it breaks no rule, and rejected if it breaks a rejection rule.
-pub spec fn Chart.is_right_verdict(self, verdict: Verdict, level: Int, lab_rules: [Rule]) -> Bool {
-  same_level = @by_level.get(level) else return false
-  breaks_a_rule = any rule in lab_rules {
-    rule.pattern.is_completed(@all_levels, same_level, @by_level.size)
-  }
+// The latest control, which is of this level, breaks the rule.
+pub spec fn Chart.breaks(self, rule: Rule, level: Int) -> Bool {
+  @by_level.get(level) is some(same_level)
+    and rule.pattern.is_present(@all_levels, same_level, @by_level.size)
+}
 
+// The judgment names just the rules that the latest control breaks. The control is accepted if
+// there are none, and rejected if one is a rejection rule.
+pub spec fn Chart.is_right(self, judgment: Judgment, level: Int, lab_rules: [Rule]) -> Bool {
+  breaks_a_rule = any rule in lab_rules { @breaks(rule, level) }
   breaks_a_rejection_rule = any rule in lab_rules {
-    rule.severity == :reject and rule.pattern.is_completed(@all_levels, same_level, @by_level.size)
+    rule.severity == :reject and @breaks(rule, level)
   }
 
-  (verdict != :accepted) == breaks_a_rule and (verdict == :rejected) == breaks_a_rejection_rule
+  judgment.broken == lab_rules.filter(rule => @breaks(rule, level))
+    and (judgment.verdict != :accepted) == breaks_a_rule
+    and (judgment.verdict == :rejected) == breaks_a_rejection_rule
 }
 
 fn verdict_for(broken: [Rule]) -> Verdict {
