@@ -1,6 +1,6 @@
 // One assay's record: its controls, its reagent lot and its samples.
 import ./chart { Chart, Judgment }
-import ./plan { Plan }
+import ./plan { Level, Plan }
 import ./rules { Amount, Limit, Reading }
 import ./timeline { Mark, Standing, Status, Timeline }
 
@@ -46,6 +46,27 @@ pub type Assay {
   claim every _, measurement in @measurements {
     @timeline.marks.get(measurement.position) == :sample
   }
+
+  // The rules look back over every control since a failure was last corrected, and no others.
+  claim @controls.size == timeline.control_count(@timeline.marks)
+  claim is_chart_of(@chart, since_correction(@controls, @timeline.marks), @plan.levels)
+
+spec fn since_correction(controls: [Control], marks: [Mark]) -> [Control] {
+  controls[min(timeline.controls_before_correction(marks), controls.size)..]
+}
+
+spec fn is_chart_of(actual: Chart, controls: [Control], levels: [Level]) -> Bool {
+  actual.all_levels == readings(controls) and every index, level in levels {
+    actual.by_level.get(index) is some(series)
+      and series == readings(of_level(controls, level.name))
+  }
+}
+
+spec fn readings(controls: [Control]) -> [Reading] { controls.map(control => control.reading) }
+
+spec fn of_level(controls: [Control], name: Str) -> [Control] {
+  controls.filter(control => control.level == name)
+}
 
 pub fn Assay.new(take assay_plan: Plan) -> Assay {
   claim result.is_new(old assay_plan)
@@ -123,6 +144,7 @@ pub fn Assay.record(edit self, event: Event) fails Refusal {
 
   // No control is ever struck from the record, or judged again.
   claim @controls.starts_with(old @controls)
+  claim @controls.size == old @controls.size + Int(succeeds and event is :control(_, _))
 
   // Nothing but a recalibration or a new lot corrects a failure.
   claim if old @timeline.needs_correction and event is :control(_, _) | :sample(_, _) {
@@ -179,6 +201,7 @@ spec fn Assay.is_mark_of(self, event: Event, mark: Mark) -> Bool {
       and @plan.levels.get(level) is some(known)
       and known.name == name
       and @controls.last() is some(control)
+      and control.level == name
       and control.judgment.verdict == verdict
       and control.reading == Reading { value, target: known.target }
       and @chart.all_levels.last() == control.reading

@@ -27,12 +27,16 @@ test "a failure stays on record after repeats and a correction" {
   expect assay.controls[2].judgment.verdict == :rejected
 }
 
-test "a run on one side carries on through a routine recalibration" {
-  expect broken_by_last([low(5.1), high(15.1), :recalibration, low(5.1), high(15.1)]) == ["4x"]
+test "a run on one side carries on through a routine recalibration or lot change" {
+  change = each(Event.recalibration, Event.lot_change("B"))
+  expect broken_by_last([low(5.1), high(15.1), change, low(5.1), high(15.1)]) == ["4x"]
 }
 
 test "readings from before a correction aren't held against the assay" {
-  expect broken_by_last([low(9), :recalibration, low(5.5)]) == ["1-2s"]
+  correction = each(Event.recalibration, Event.lot_change("B"))
+  expect broken_by_last([low(9), correction, low(5.5)]) == ["1-2s"]
+  expect broken_by_last([low(9), correction, low(5.5), :recalibration, low(5.5)])
+    == ["1-2s", "2-2s"]
 }
 
 test "the lot in use isn't a correction" {

@@ -18,6 +18,7 @@ pub fn Chart.add(edit self, level: Size, reading: Reading, lab_rules: [Rule]) ->
 
   claim @all_levels == old @all_levels + [reading] and @by_level.size == old @by_level.size
   claim @by_level[level] == (old @by_level)[level] + [reading]
+  claim every other, series in @by_level { other == level or series == (old @by_level)[other] }
   claim @is_right(result, level, lab_rules)
 
   @all_levels.push(reading)

@@ -9,6 +9,14 @@ pub type Plan {
   pub readonly levels: List<Level>,
   pub readonly rules: List<Rule>,
 } where levels.size > 0
+  claim has_distinct_names(@levels)
+  claim @rules.any(rule => rule.severity == :reject)
+
+spec fn has_distinct_names(levels: [Level]) -> Bool {
+  every later in 0..levels.size {
+    every earlier in 0..later { levels[earlier].name != levels[later].name }
+  }
+}
 
 pub type PlanError = no_levels | repeated_level(Text) | no_rejection_rule
 
@@ -24,10 +32,22 @@ pub PlanError is Shown {
 
 // Refuses a plan under which no control could ever fail, or whose levels can't be told apart.
 pub fn Plan.new(name: Str, take levels: List<Level>, take rules: List<Rule>) -> Plan {
+  claim succeeds
+    == (old levels.size > 0
+      and has_distinct_names(old levels)
+      and (old rules).any(rule => rule.severity == :reject))
+  claim if succeeds {
+    result.name == name and result.levels == old levels and result.rules == old rules
+  }
+
   if levels.is_empty() { fail PlanError.no_levels }
 
   var names = Set<Text>()
-  for level in levels {
+  for at, level in levels {
+    invariant every seen: Text {
+      names.has(seen) == any earlier in 0..at { levels[earlier].name == seen }
+    }
+
     if names.has(level.name) { fail PlanError.repeated_level(level.name) }
     names.add(level.name)
   }

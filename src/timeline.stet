@@ -83,6 +83,18 @@ spec fn has_uncorrected_failure(marks: [Mark]) -> Bool {
   }
 }
 
+pub spec fn control_count(marks: [Mark]) -> Int { marks.count(mark => mark is :control(_, _)) }
+
+// The number of controls that came before the latest change to correct a failure, or 0 if none has.
+pub spec fn controls_before_correction(marks: [Mark]) -> Int {
+  claim 0 <= result <= control_count(marks)
+
+  last = marks.last() else return 0
+  earlier = marks[..marks.size - 1]
+  if last == :change and has_uncorrected_failure(earlier) { return control_count(earlier) }
+  controls_before_correction(earlier)
+}
+
 pub fn Timeline.new(level_count: Size) -> Timeline {
   require level_count > 0
 
