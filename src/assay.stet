@@ -146,6 +146,17 @@ pub fn Assay.record(edit self, event: Event) fails Refusal {
   claim @controls.starts_with(old @controls)
   claim @controls.size == old @controls.size + Int(succeeds and event is :control(_, _))
 
+  // A control that completes a run, such as two high in a row or ten on one side, is never
+  // accepted. If that breaks a rejection rule, the assay stops until it's corrected.
+  claim if succeeds and event is :control(level, _) and @controls.last() is some(control) {
+    every rule in @plan.rules {
+      if rule.pattern is :shift(shift) and @has_run(level, shift.count, shift.limit) {
+        control.judgment.verdict != :accepted
+          and (rule.severity == :warn or @timeline.needs_correction)
+      }
+    }
+  }
+
   // Nothing but a recalibration or a new lot corrects a failure.
   claim if old @timeline.needs_correction and event is :control(_, _) | :sample(_, _) {
     @timeline.needs_correction and @status() == :stopped
@@ -211,6 +222,14 @@ spec fn Assay.is_mark_of(self, event: Event, mark: Mark) -> Bool {
   }
 }
 
+// Since the last correction, the controls end in a run, either across all levels or within this
+// one.
+spec fn Assay.has_run(self, level: Str, count: Int, limit: Limit) -> Bool {
+  recent = since_correction(@controls, @timeline.marks)
+  rules.ends_in_run(readings(recent), count, limit)
+    or rules.ends_in_run(readings(of_level(recent, level)), count, limit)
+}
+
 spec fn is_past(reading: Reading, limit: Limit) -> Bool {
   offset = reading.value.units - reading.target.mean.units
   max(offset, -offset) * 100 > limit.units * reading.target.sd.units
@@ -232,6 +251,12 @@ fn Assay.measure_control(edit self, name: Str, value: Amount) fails Refusal {
   level = @plan.levels.find_where(known => known.name == name) else fail :unknown_level(name)
   reading = Reading { value, target: @plan.levels[level].target }
   judgment = @chart.add(level, reading, @plan.rules)
+  prove every rule in @plan.rules {
+    if rule.pattern is :shift(shift) and shift.count == 1 and is_past(reading, shift.limit) {
+      @chart.breaks(rule, level)
+    }
+  }
+
   @timeline.record(:control(level, judgment.verdict))
   @controls.push(Control { level: name, reading, judgment })
 }

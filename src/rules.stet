@@ -26,7 +26,7 @@ pub type Pattern =
 pub type Severity = warn | reject
 pub data Rule { name: Text, severity: Severity, pattern: Pattern }
 
-pub type Side = above | below
+type Side = above | below
 
 // How far the reading is from its target, toward this side, in an Amount's smallest units.
 spec fn Reading.offset(self, side: Side) -> Int {
@@ -37,7 +37,7 @@ spec fn Reading.offset(self, side: Side) -> Int {
 }
 
 // The reading is more than `limit` SD from its target, on this side.
-pub spec fn Reading.is_out(self, side: Side, limit: Limit) -> Bool {
+spec fn Reading.is_out(self, side: Side, limit: Limit) -> Bool {
   @offset(side) * 100 > limit.units * @target.sd.units
 }
 
@@ -58,12 +58,19 @@ fn Reading.side_beyond(self, limit: Limit, divisor: u8 = 1) -> Side? {
 }
 
 // There are at least `count` readings, and the last `count` are all out on this side.
-pub spec fn is_run(series: [Reading], count: Int, side: Side, limit: Limit) -> Bool {
+spec fn is_run(series: [Reading], count: Int, side: Side, limit: Limit) -> Bool {
   series.size >= count
     and every at in series.size - count..series.size { series[at].is_out(side, limit) }
 }
 
+// The last `count` readings are all high, or all low.
+pub spec fn ends_in_run(series: [Reading], count: Int, limit: Limit) -> Bool {
+  is_run(series, count, :above, limit) or is_run(series, count, :below, limit)
+}
+
 spec fn is_shift(series: [Reading], shift: Shift, side: Side) -> Bool {
+  claim if is_run(series, shift.count, side, shift.limit) { result }
+
   recent = series[max(series.size - shift.window, 0)..]
   series.last() is some(latest)
     and latest.is_out(side, shift.limit)
@@ -76,11 +83,7 @@ fn ends_in_shift(series: [Reading], shift: Shift) -> Bool {
   claim result == (is_shift(series, shift, :above) or is_shift(series, shift, :below))
 
   // A rule that allows no gaps, such as 2-2s or 10x, means just that many in a row.
-  claim if shift.count == shift.window {
-    result
-      == (is_run(series, shift.count, :above, shift.limit)
-        or is_run(series, shift.count, :below, shift.limit))
-  }
+  claim if shift.count == shift.window { result == ends_in_run(series, shift.count, shift.limit) }
 
   latest = series.last() else return false
   side = latest.side_beyond(shift.limit) else return false
