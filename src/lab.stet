@@ -3,6 +3,7 @@ import ./assay { Assay, Event, Refusal }
 import ./plan { Plan }
 
 pub type Lab { pub readonly assays: Map<Text, Assay> }
+  claim every name, named in @assays { named.plan.name == name }
 
 pub data RepeatedAssay { name: Text }
 pub data UnknownAssay { name: Text }
@@ -12,8 +13,23 @@ pub UnknownAssay is Shown {
 }
 
 pub fn Lab.new(plans: [Plan]) -> Lab fails RepeatedAssay {
+  claim succeeds == every later in 0..plans.size {
+    every earlier in 0..later { plans[earlier].name != plans[later].name }
+  }
+
+  // There's a new assay for each plan, and no other.
+  claim if succeeds {
+    result.assays.size == plans.size and every assay_plan in plans {
+      result.assays.get(assay_plan.name) is some(named) and named.is_new(assay_plan)
+    }
+  }
+
   var assays = Map<Text, Assay>()
-  for assay_plan in plans {
+  for at, assay_plan in plans {
+    invariant every name, _ in assays {
+      any earlier in 0..at { plans[earlier].name == name }
+    }
+
     if assays.has(assay_plan.name) { fail RepeatedAssay { name: assay_plan.name } }
     assays[assay_plan.name] = Assay.new(assay_plan)
   }
@@ -23,6 +39,16 @@ pub fn Lab.new(plans: [Plan]) -> Lab fails RepeatedAssay {
 
 // Records the next thing that happened to the named assay.
 pub fn Lab.record(edit self, name: Str, event: Event) fails UnknownAssay | Refusal {
+  // The named assay gets just this event, once, and the caller hears if it's refused. So all that
+  // Assay.record claims holds here too.
+  claim match (old @assays).get(name) {
+    none => fails UnknownAssay
+    some(before) => match recorded(before, event) {
+      none => fails Refusal
+      some(after) => succeeds and identical(@assays.get(name), after)
+    }
+  }
+
   // What happens to one assay never affects another.
   claim every other: Text {
     other == name or identical(@assays.get(other), (old @assays).get(other))
@@ -32,4 +58,12 @@ pub fn Lab.record(edit self, name: Str, event: Event) fails UnknownAssay | Refus
 
   edit named = @assays.get(name) else fail UnknownAssay { name }
   named.record(event)
+}
+
+// Returns the assay as this event would leave it, or none if it's refused. This is for the claim
+// above, which can't call a method that edits.
+fn recorded(before: Assay, event: Event) -> Assay? {
+  var after = before
+  after.record(event) catch _ { return none }
+  after
 }
