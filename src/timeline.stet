@@ -50,11 +50,22 @@ pub type Timeline {
 
   // The checks agree with what happened.
   claim every level, check in @checks {
-    if check != :unchecked { is_accepted_before(@marks, level, @marks.size) }
+    (check != :unchecked)
+      == (not @needs_correction and is_accepted_before(@marks, level, @marks.size))
   }
   claim every level, check in @checks {
     if check is :accepted(at) { at < @marks.size and accepts(@marks[at], level) }
   }
+  claim every level, check in @checks {
+    match check {
+      :unchecked => true
+      :warned => latest_if_accepted(@marks, level) is none
+      :accepted(at) => latest_if_accepted(@marks, level) == at
+    }
+  }
+
+  // Nothing is left waiting once it's confirmed.
+  claim not is_confirmed(@marks, @checks.size, @settled.size)
 
 spec fn accepts(mark: Mark, level: Int) -> Bool {
   mark is :control(measured, :accepted) and measured == level
@@ -72,6 +83,30 @@ spec fn is_accepted_after(marks: [Mark], level: Int, position: Int) -> Bool {
   position >= 0 and any at in position + 1..marks.size {
     accepts(marks[at], level) and every between in position..at { not interrupts(marks[between]) }
   }
+}
+
+// The position of the level's latest control, or none if it has none or that one wasn't accepted.
+pub spec fn latest_if_accepted(marks: [Mark], level: Int) -> Int? {
+  claim if result is some(at) { 0 <= at < marks.size }
+
+  last = marks.last() else return none
+  if last is :control(measured, verdict) and measured == level {
+    return if verdict == :accepted { marks.size - 1 } else { none }
+  }
+
+  latest_if_accepted(marks[..marks.size - 1], level)
+}
+
+// Every level has been measured after this position, and the latest of each was accepted.
+spec fn is_confirmed(marks: [Mark], level_count: Int, position: Int) -> Bool {
+  every level in 0..level_count {
+    latest_if_accepted(marks, level) is some(at) and at > position
+  }
+}
+
+spec fn is_stopped(marks: [Mark], level_count: Int) -> Bool {
+  has_uncorrected_failure(marks)
+    or any level in 0..level_count { not is_accepted_before(marks, level, marks.size) }
 }
 
 spec fn has_uncorrected_failure(marks: [Mark]) -> Bool {
@@ -102,6 +137,12 @@ pub fn Timeline.new(level_count: Size) -> Timeline {
 }
 
 pub fn Timeline.status(self) -> Status {
+  claim (result == :stopped) == is_stopped(@marks, @checks.size)
+  claim if result != :stopped {
+    (result == :trusted)
+      == every level in 0..@checks.size { latest_if_accepted(@marks, level) is not none }
+  }
+
   if @checks.has(:unchecked) { :stopped } else if @checks.has(:warned) { :warned } else { :trusted }
 }
 
@@ -120,6 +161,21 @@ pub fn Timeline.record(edit self, mark: Mark) {
       if @checks.all(check => check is :accepted(at) and at > waiting) {
         @standing(waiting) == :released
       }
+    }
+  }
+
+  // A new sample waits, unless the assay is stopped.
+  claim if mark == :sample {
+    @standing(old @marks.size)
+      == if (old self).status() == :stopped { :rerun(:measured_while_stopped) } else { :waiting }
+  }
+
+  // It goes on waiting until there's a failure or a change, or it's confirmed.
+  claim every waiting in old @settled.size..old @marks.size {
+    @standing(waiting) == match mark {
+      :control(_, :rejected) => :rerun(:control_failed)
+      :change => :rerun(:setup_changed)
+      else => if is_confirmed(@marks, @checks.size, waiting) { :released } else { :waiting }
     }
   }
 
