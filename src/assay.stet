@@ -87,7 +87,22 @@ pub spec fn Assay.is_new(self, assay_plan: Plan) -> Bool {
 pub fn Assay.status(self) -> Status { @timeline.status() }
 
 // Returns none if the sample hasn't been measured.
-pub fn Assay.sample(self, name: Str) -> Sample? { @describe(name, try @measurements.get(name)) }
+pub fn Assay.sample(self, name: Str) -> Sample? {
+  claim (result is none) == not @measurements.has(name)
+  claim if @measurements.get(name) is some(latest) {
+    result == Sample { name, value: latest.value, standing: @timeline.standing(latest.position) }
+  }
+
+  // No caller is told that a result is released unless accepted controls lie on both sides of it.
+  claim if result?.standing == :released and @measurements.get(name) is some(latest) {
+    every level in 0..@plan.levels.size {
+      timeline.is_accepted_before(@timeline.marks, level, latest.position)
+        and timeline.is_accepted_after(@timeline.marks, level, latest.position)
+    }
+  }
+
+  @describe(name, try @measurements.get(name))
+}
 
 fn Assay.describe(self, name: Str, measurement: Measurement) -> Sample {
   Sample { name, value: measurement.value, standing: @timeline.standing(measurement.position) }
@@ -184,6 +199,12 @@ pub fn Assay.record(edit self, event: Event) fails Refusal {
   // A new measurement takes the newest position, so earlier controls can't release it.
   claim if succeeds and event is :sample(name, value) {
     @measurements.get(name) == Measurement { value, position: old @timeline.marks.size }
+  }
+
+  // No other sample appears, or moves to another place among the controls.
+  claim every name: Text {
+    (event is :sample(measured, _) and measured == name)
+      or @measurements.get(name) == (old @measurements).get(name)
   }
 
   // The timeline is told exactly what happened, so its claims hold of the real events.

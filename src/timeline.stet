@@ -73,13 +73,13 @@ spec fn accepts(mark: Mark, level: Int) -> Bool {
 
 spec fn interrupts(mark: Mark) -> Bool { mark is :change | :control(_, :rejected) }
 
-spec fn is_accepted_before(marks: [Mark], level: Int, position: Int) -> Bool {
+pub spec fn is_accepted_before(marks: [Mark], level: Int, position: Int) -> Bool {
   position <= marks.size and any at in 0..position {
     accepts(marks[at], level) and every between in at..position { not interrupts(marks[between]) }
   }
 }
 
-spec fn is_accepted_after(marks: [Mark], level: Int, position: Int) -> Bool {
+pub spec fn is_accepted_after(marks: [Mark], level: Int, position: Int) -> Bool {
   position >= 0 and any at in position + 1..marks.size {
     accepts(marks[at], level) and every between in position..at { not interrupts(marks[between]) }
   }
