@@ -130,6 +130,14 @@ pub fn Assay.lists(self) -> Lists {
     @sample(listed.name) == listed and listed.standing is :rerun(_)
   }
 
+  claim every name, measurement in @measurements {
+    match @timeline.standing(measurement.position) {
+      :released => result.released.any(listed => listed.name == name)
+      :waiting => result.waiting.any(listed => listed.name == name)
+      :rerun(_) => result.rerun.any(listed => listed.name == name)
+    }
+  }
+
   var lists = Lists { released: [], waiting: [], rerun: [] }
   for name, measurement in @measurements {
     sample = @describe(name, measurement)

@@ -9,12 +9,26 @@ pub type Step =
 
 // Returns the steps in the order in which to take them. There are none if all is well.
 pub fn next_steps(subject: Assay) -> List<Step> {
+  claim result
+    == correction(subject) + due_controls(subject, subject.plan.levels.size) + reruns(subject)
+
+  // A lab is told that there's nothing to do only if that's so, and otherwise always has a step.
+  claim result.is_empty()
+    == (subject.status() == :trusted
+      and every name, _ in subject.measurements { subject.sample(name)?.standing == :released })
+
   var steps = List<Step>()
   if subject.timeline.needs_correction { steps.push(:correct) }
 
   lists = subject.lists()
   newest_waiting = lists.waiting.map(sample => subject.measurements[sample.name].position).max()
+  prove every level, check in subject.timeline.checks {
+    is_due(check, newest_waiting) == holds_up(subject, level)
+  }
+
   for index, level in subject.plan.levels {
+    invariant steps == correction(subject) + due_controls(subject, index)
+
     if is_due(subject.timeline.checks[index], newest_waiting) {
       steps.push(:pass_control(level.name))
     }
@@ -22,7 +36,7 @@ pub fn next_steps(subject: Assay) -> List<Step> {
 
   if not lists.rerun.is_empty() {
     steps.push(:rerun(lists.rerun.map(sample => sample.name)))
-    for level in subject.plan.levels { steps.push(:pass_control(level.name)) }
+    steps.extend(subject.plan.levels.map(level => Step.pass_control(level.name)))
   }
 
   steps
@@ -32,4 +46,34 @@ pub fn next_steps(subject: Assay) -> List<Step> {
 fn is_due(check: Check, newest_waiting: Size?) -> Bool {
   :accepted(position) = check else return true
   newest_waiting is some(waiting) and waiting > position
+}
+
+spec fn correction(subject: Assay) -> [Step] {
+  if subject.timeline.needs_correction { [:correct] } else { [] }
+}
+
+// A step for each of the first `count` levels that's holding something up.
+spec fn due_controls(subject: Assay, count: Int) -> [Step] {
+  claim if count <= subject.plan.levels.size {
+    result.is_empty() == every index in 0..count { not holds_up(subject, index) }
+  }
+
+  level = subject.plan.levels.get(count - 1) else return []
+  due_controls(subject, count - 1)
+    + if holds_up(subject, count - 1) { [:pass_control(level.name)] } else { [] }
+}
+
+// The level keeps the assay from being trusted, or a waiting result from being released.
+spec fn holds_up(subject: Assay, level: Int) -> Bool {
+  some(:accepted(at)) = subject.timeline.checks.get(level) else return true
+  any _, latest in subject.measurements {
+    subject.timeline.standing(latest.position) == :waiting and latest.position > at
+  }
+}
+
+spec fn reruns(subject: Assay) -> [Step] {
+  suspects = subject.lists().rerun
+  if suspects.is_empty() { return [] }
+  [Step.rerun(suspects.map(sample => sample.name))]
+    + subject.plan.levels.map(level => Step.pass_control(level.name))
 }

@@ -1,5 +1,6 @@
 import ./assay { Event }
 import ./helpers { high, low, replay, sample }
+import ./plan_file
 
 const pass_low: Step = :pass_control("low")
 const pass_high: Step = :pass_control("high")
@@ -23,35 +24,85 @@ test "a failure needs a correction first, however often the control was repeated
     == [:correct, pass_low, pass_high, :rerun(["a", "b"]), pass_low, pass_high]
 }
 
-type Action = good_round | good_low | good_high | warning | failure | measure | recalibrate
+// An assay whose levels are named 0, 1 and so on. Each has a mean of 0 and an SD of 1.
+fn with_levels(count: Int, events: [Event]) -> Assay {
+  var text = "assay a\nwarn 1-2s\nreject 1-3s 2-2s R-4s 4x\n"
+  for level in 0..count { text.add("level {level} mean 0 sd 1\n") }
 
-fn events_for(action: Action, name: Str) -> List<Event> {
+  var subject = Assay.new(plan_file.parse(text)[0])
+  for event in events { subject.record(event) }
+  subject
+}
+
+fn good_round(count: Size) -> List<Event> {
+  List.filled_by(count, level => Event.control("{level}", 0))
+}
+
+fn pass_round(count: Size) -> List<Step> {
+  List.filled_by(count, level => Step.pass_control("{level}"))
+}
+
+test "however many levels there are, each is due until it has been passed" {
+  count = each(1..6)
+  passed = each(0..count + 1)
+  start = if each(false, true) { good_round(count) + [sample("a")] } else { List<Event>() }
+  expect next_steps(with_levels(count, start + good_round(passed))) == pass_round(count)[passed..]
+}
+
+test "a warning on any level needs just that level" {
+  count = each(1..6)
+  level = "{each(0..count)}"
+  expect next_steps(with_levels(count, good_round(count) + [:control(level, 2.5)]))
+    == [:pass_control(level)]
+}
+
+test "a rerun needs every level on both sides of it" {
+  count = each(1..6)
+  expect next_steps(with_levels(count, good_round(count) + [sample("a"), :control("0", 9)]))
+    == [Step.correct] + pass_round(count) + [Step.rerun(["a"])] + pass_round(count)
+}
+
+type LevelCount = Int where 1 <= it <= 4
+
+// A number picks a level.
+type Action = good_round | good(u8) | warning(u8) | failure(u8) | measure | recalibrate | new_lot
+
+fn events_for(action: Action, name: Str, count: LevelCount) -> List<Event> {
   match action {
-    :good_round => [low(), high()]
-    :good_low => [low()]
-    :good_high => [high()]
-    :warning => [low(5.5)]
-    :failure => [high(20)]
+    :good_round => good_round(count)
+    :good(level) => [:control("{level % count}", 0)]
+    :warning(level) => [:control("{level % count}", 2.5)]
+    :failure(level) => [:control("{level % count}", 10)]
     :measure => [sample(name)]
     :recalibrate => [:recalibration]
+    :new_lot => [:lot_change(name)]
   }
 }
 
-test "from anywhere, following the steps releases every sample" (actions: List<Action>) {
-  var glucose = replay([])
-  for index, action in actions {
-    for event in events_for(action, "{index}") { glucose.record(event) }
-  }
-
-  for step in next_steps(glucose) {
+fn followed(start: Assay, steps: [Step]) -> Assay {
+  var subject = start
+  for step in steps {
     match step {
-      :correct => glucose.record(:recalibration)
-      :pass_control(level) => glucose.record(if level == "low" { low() } else { high() })
-      :rerun(names) => for name in names { glucose.record(sample(name)) }
+      :correct => subject.record(:recalibration)
+      :pass_control(level) => subject.record(:control(level, 0))
+      :rerun(names) => for name in names { subject.record(sample(name)) }
     }
   }
 
-  expect glucose.status() == :trusted
-  expect glucose.lists().released.size == actions.count(action => action == :measure)
-  expect next_steps(glucose).is_empty()
+  subject
+}
+
+test "from anywhere, following the steps releases every sample" (
+  count: LevelCount,
+  actions: List<Action>,
+) {
+  var start = with_levels(count, [])
+  for index, action in actions {
+    for event in events_for(action, "{index}", count) { start.record(event) }
+  }
+
+  end = followed(start, next_steps(start))
+  expect end.status() == :trusted
+  expect end.lists().released.size == actions.count(action => action == :measure)
+  expect next_steps(end).is_empty()
 }
