@@ -2,19 +2,25 @@
 // keeps no state, and answers each question by searching the whole history.
 import random
 import ./lab { Lab }
+import ./lines { LineError }
 import ./log_file
 import ./plan_file
 
-const plan_text = """
-  assay a
-  level 0 mean 100 sd 2
-  level 1 mean 200 sd 4
-  warn 1-2s 3T 2of3-1s
-  reject 1-3s 2-2s R-4s 5x
-  """
+fn plan_text(levels: Int) -> Text {
+  var text = "assay a\nwarn 1-2s 3T 2of3-1s\nreject 1-3s 2-2s R-4s 5x\n"
+  for level in 0..levels {
+    text.add("level {level} mean {100 * (level + 1)} sd {2 * (level + 1)}\n")
+  }
 
-// `halves` is the distance from the target, in halves of an SD.
-type Entry = control(level: Int, halves: Int, broken: List<Text>) | sample(name: Text) | change
+  text
+}
+
+// `halves` is the distance from the target, in halves of an SD. A change with no lot is a
+// recalibration.
+type Entry =
+  | control(level: Int, halves: Int, broken: List<Text>)
+  | sample(name: Text)
+  | change(lot: Text?)
 
 fn is_failure(entry: Entry) -> Bool {
   entry is :control(_, _, broken) and broken.any(rule => rule is "1-3s" | "2-2s" | "R-4s" | "5x")
@@ -24,7 +30,7 @@ fn is_accepted(entry: Entry, level: Int) -> Bool {
   entry is :control(measured, _, broken) and measured == level and broken.is_empty()
 }
 
-fn is_break(entry: Entry) -> Bool { entry is :change or is_failure(entry) }
+fn is_break(entry: Entry) -> Bool { entry is :change(_) or is_failure(entry) }
 
 fn since_last(history: [Entry], is_wanted: fn(Entry) -> Bool) -> [Entry] {
   history[(history.find_last_where(is_wanted) else -1) + 1..]
@@ -32,7 +38,8 @@ fn since_last(history: [Entry], is_wanted: fn(Entry) -> Bool) -> [Entry] {
 
 fn since_correction(history: [Entry]) -> [Entry] {
   for at, entry in reverse history {
-    if entry is :change and since_last(history[..at], past => past is :change).any(is_failure) {
+    if entry is :change(_)
+        and since_last(history[..at], past => past is :change(_)).any(is_failure) {
       return history[at + 1..]
     }
   }
@@ -47,7 +54,7 @@ fn ends_out(series: [Int], count: Int, window: Int, halves: Int) -> Bool {
   )
 }
 
-fn broken_by(history: [Entry], level: Int, halves: Int) -> List<Text> {
+fn broken_by(history: [Entry], levels: Int, level: Int, halves: Int) -> List<Text> {
   var both = List<Int>(), own = List<Int>()
   for entry in since_correction(history) {
     :control(measured, value, _) = entry else continue
@@ -64,82 +71,122 @@ fn broken_by(history: [Entry], level: Int, halves: Int) -> List<Text> {
   if ends_out(both, 2, 3, 2) or ends_out(own, 2, 3, 2) { broken.push("2of3-1s") }
   if halves.abs() > 6 { broken.push("1-3s") }
   if ends_out(both, 2, 2, 4) or ends_out(own, 2, 2, 4) { broken.push("2-2s") }
-  if both.last_items(2) is [a, b] and min(a, b) < -4 and max(a, b) > 4 { broken.push("R-4s") }
+  if both.last_items(max(levels, 2))
+      .any(other => min(other, halves) < -4 and max(other, halves) > 4) {
+    broken.push("R-4s")
+  }
+
   if ends_out(both, 5, 5, 0) or ends_out(own, 5, 5, 0) { broken.push("5x") }
   broken
 }
 
-fn status(history: [Entry]) -> Text {
-  if since_last(history, entry => entry is :change).any(is_failure) { return "stopped" }
+fn numbers_below(count: Int) -> List<Int> { List.filled_by(count, number => number) }
+
+fn status(history: [Entry], levels: Int) -> Text {
+  if since_last(history, entry => entry is :change(_)).any(is_failure) { return "stopped" }
 
   run = since_last(history, is_break)
-  if not [0, 1].all(level => run.any(entry => is_accepted(entry, level))) { return "stopped" }
-  if ends_accepted(run) { "trusted" } else { "warned" }
+  if not numbers_below(levels).all(level => run.any(entry => is_accepted(entry, level))) {
+    return "stopped"
+  }
+
+  if ends_accepted(run, levels) { "trusted" } else { "warned" }
 }
 
-fn ends_accepted(run: [Entry]) -> Bool {
-  [0, 1].all(level => {
+fn ends_accepted(run: [Entry], levels: Int) -> Bool {
+  numbers_below(levels).all(level => {
     latest = run.last_where(entry => entry is :control(measured, _, _) and measured == level)
     latest is some(entry) and is_accepted(entry, level)
   })
 }
 
-fn list_of(history: [Entry], position: Int) -> Text {
-  if status(history[..position]) == "stopped" { return "rerun" }
+fn list_of(history: [Entry], levels: Int, position: Int) -> Text {
+  if status(history[..position], levels) == "stopped" { return "rerun" }
 
   for end in position + 1..history.size {
     if is_break(history[end]) { return "rerun" }
-    if ends_accepted(history[position..end + 1]) { return "released" }
+    if ends_accepted(history[position..end + 1], levels) { return "released" }
   }
 
   "waiting"
 }
 
 // A sample's value is the position at which it was measured, so a stale one would be noticed.
-fn listed(history: [Entry], list: Str) -> List<(Text, Text)> {
+fn listed(history: [Entry], levels: Int, list: Str) -> List<(Text, Text)> {
   var latest = Map<Text, Int>()
   for position, entry in history {
     if entry is :sample(name) { latest[name] = position }
   }
 
-  latest.filter((_, at) => list_of(history, at) == list).map((name, at) => (name, "{at}"))
+  latest.filter((_, at) => list_of(history, levels, at) == list).map((name, at) => (name, "{at}"))
+}
+
+fn lot_in_use(history: [Entry]) -> Text? {
+  for entry in reverse history {
+    if entry is :change(some(lot)) { return lot }
+  }
+
+  none
+}
+
+// Says why the entry has to be refused, if it does.
+fn refusal(history: [Entry], levels: Int, entry: Entry) -> Text? {
+  if entry is :change(some(lot)) and lot_in_use(history) == lot { return "same lot" }
+
+  :sample(_) = entry else return none
+  list = list_of(history, levels, try history.find_last_where(past => past == entry))
+  if list == "rerun" { none } else { "already {list}" }
 }
 
 // Most controls are good and most failures are soon corrected, or little would ever be released.
-fn next_entry(edit rng: random.Rng, history: [Entry]) -> Entry {
-  has_failed = since_last(history, entry => entry is :change).any(is_failure)
-  if rng.below(if has_failed { 5 } else { 25 }) == 0 { return :change }
-  if rng.below(10) == 0 and listed(history, "rerun").first() is some((name, _)) {
+fn next_entry(edit rng: random.Rng, history: [Entry], levels: Int) -> Entry {
+  has_failed = since_last(history, entry => entry is :change(_)).any(is_failure)
+  if rng.below(if has_failed { 5 } else { 25 }) == 0 {
+    return :change(if rng.below(2) == 0 { none } else { "L{rng.below(3)}" })
+  }
+
+  // This name may be that of a sample in any list.
+  if rng.below(12) == 0 { return :sample("S{rng.below(history.size + 1)}") }
+  if rng.below(10) == 0 and listed(history, levels, "rerun").first() is some((name, _)) {
     return :sample(name)
   }
 
   if rng.below(4) == 0 { return :sample("S{history.size}") }
 
-  level = rng.below(2)
+  level = rng.below(levels)
   halves = if rng.below(4) == 0 { rng.below(15) - 7 } else { rng.below(5) - 2 }
-  :control(level, halves, broken_by(history, level, halves))
+  :control(level, halves, broken_by(history, levels, level, halves))
 }
 
 fn log_line(entry: Entry, position: Int) -> Text {
   match entry {
     :control(level, halves, _) => "control a {level} {(100 + halves) * (level + 1)}"
     :sample(name) => "sample a {name} {position}"
-    :change => if position % 2 == 0 { "recalibrate a" } else { "lot a L{position}" }
+    :change(none) => "recalibrate a"
+    :change(some(lot)) => "lot a {lot}"
   }
 }
 
-// Compares the two after each event, and returns the rules, statuses and lists that came up.
-fn compare(seed: u64) -> Set<Text> {
+// Compares the two after each event, and returns the rules, statuses, lists and refusals that came
+// up.
+fn compare(seed: u64, levels: Int) -> Set<Text> {
   var rng = random.new(seed), history = List<Entry>(), seen = Set<Text>()
-  var bench = Lab.new(plan_file.parse(plan_text))
-  for position in 0..60 {
-    entry = next_entry(edit rng, history)
-    history.push(entry)
-    log_file.replay(edit bench, log_line(entry, position))
+  var bench = Lab.new(plan_file.parse(plan_text(levels)))
+  while history.size < 60 {
+    entry = next_entry(edit rng, history, levels)
+    line = log_line(entry, history.size)
+    if refusal(history, levels, entry) is some(reason) {
+      expect log_file.replay(edit bench, line) fails LineError { .. }
+      seen.add(reason)
+    } else {
+      log_file.replay(edit bench, line)
+      history.push(entry)
+    }
 
     actual = bench.assays["a"]
-    expect actual.status().name == status(history)
-    seen.add(status(history))
+    expect actual.lot == lot_in_use(history)
+    expect actual.status().name == status(history, levels)
+    seen.add(status(history, levels))
     if entry is :control(_, _, broken) {
       expect actual.controls[actual.controls.size - 1].judgment.broken.map(rule => rule.name)
         == broken
@@ -152,7 +199,7 @@ fn compare(seed: u64) -> Set<Text> {
       ("waiting", lists.waiting),
       ("rerun", lists.rerun),
     ] {
-      expect samples.map(sample => (sample.name, sample.value)) == listed(history, list)
+      expect samples.map(sample => (sample.name, sample.value)) == listed(history, levels, list)
       if not samples.is_empty() { seen.add(list) }
     }
   }
@@ -160,10 +207,11 @@ fn compare(seed: u64) -> Set<Text> {
   seen
 }
 
-test "the library agrees with the model" (seed: u64) { _ = compare(seed) }
+test "the library agrees with the model" (seed: u64) { _ = compare(seed, each(1..5)) }
 
-test "the model's logs reach all 7 rules, 3 statuses and 3 lists" {
+test "the model's logs reach all 7 rules, 3 statuses, 3 lists and 3 refusals" {
+  levels = each(1..5)
   var seen = Set<Text>()
-  for seed in 0..100 { seen.add_all(compare(u64(seed))) }
-  expect seen.size == 7 + 3 + 3
+  for seed in 0..100 { seen.add_all(compare(u64(seed), levels)) }
+  expect seen.size == 7 + 3 + 3 + 3
 }
