@@ -5,6 +5,7 @@ import ./lab { Lab }
 import ./lines { LineError }
 import ./log_file
 import ./plan_file
+import ./report
 
 fn plan_text(levels: Int) -> Text {
   var text = "assay a\nwarn 1-2s 3T 2of3-1s\nreject 1-3s 2-2s R-4s 5x\n"
@@ -167,6 +168,52 @@ fn log_line(entry: Entry, position: Int) -> Text {
   }
 }
 
+// The words of each row in one section of a report.
+fn rows_under(printed: Str, title: Str) -> List<List<Str>> {
+  var rows = List<List<Str>>(), is_inside = false
+  for line in printed.lines() {
+    if not line.starts_with("    ") {
+      is_inside = line == "  {title}"
+    } else if is_inside {
+      rows.push(line.words().list())
+    }
+  }
+
+  rows
+}
+
+// What the report should say of each failed control, or else of each one that drew a warning.
+fn control_rows(history: [Entry], has_failed: Bool) -> List<Text> {
+  var rows = List<Text>()
+  for index, entry in history.filter(past => past is :control(_, _, _)) {
+    :control(level, halves, broken) = entry else continue
+    if broken.is_empty() or is_failure(entry) != has_failed { continue }
+
+    value = (100 + halves) * (level + 1)
+    distance = "{if halves < 0 { "-" } else { "+" }}{(F64(halves.abs()) / 2.0).to_fixed(2)}"
+    rows.push("control {index + 1} {level} {value} {distance} SD broke {broken.join(", ")}")
+  }
+
+  rows
+}
+
+fn check_report(printed: Str, history: [Entry], levels: Int) {
+  lot = if lot_in_use(history) is some(name) { " (lot {name})" } else { "" }
+  expect printed.lines()[0] == "a{lot}: {status(history, levels)}"
+  for (title, list) in [
+    ("Released", "released"),
+    ("Waiting", "waiting"),
+    ("To be rerun", "rerun"),
+  ] {
+    expect rows_under(printed, title).map(row => row[..2].join(" "))
+      == listed(history, levels, list).map(((name, value)) => "{name} {value}")
+  }
+
+  for (title, has_failed) in [("Failed controls", true), ("Warnings", false)] {
+    expect rows_under(printed, title).map(row => row.join(" ")) == control_rows(history, has_failed)
+  }
+}
+
 // Compares the two after each event, and returns the rules, statuses, lists and refusals that came
 // up.
 fn compare(seed: u64, levels: Int) -> Set<Text> {
@@ -204,6 +251,7 @@ fn compare(seed: u64, levels: Int) -> Set<Text> {
     }
   }
 
+  check_report(report.render(bench), history, levels)
   seen
 }
 
