@@ -2,14 +2,37 @@
 import ./assay { Event }
 import ./lab { Lab }
 import ./lines { Line, LineError }
+import ./rules { Amount }
 
 // Stops at the first line that's wrong or refused, since it may have been a failed control. The
 // lines before it stay recorded.
 pub fn replay(edit into: Lab, file: [u8]) fails LineError {
-  lines.each_line(file, line => {
-    event = parse_event(line)
-    into.record(line.words[1], event) catch refusal { fail line.error("{refusal}") }
-  })
+  claim if succeeds { record_line never failed }
+
+  lines.each_line(file, line => record_line(edit into, line))
+}
+
+fn record_line(edit into: Lab, line: Line) fails LineError {
+  // A line is never passed over. Either it's recorded once, as it's written, or it's reported.
+  claim if succeeds { Lab.record returned _ }
+  claim Lab.record.calls.size <= 1
+  claim before Lab.record(_, name, event) {
+    line.words.get(1) == name and describes(line.words, event)
+  }
+
+  event = parse_event(line)
+  into.record(line.words[1], event) catch refusal { fail line.error("{refusal}") }
+}
+
+spec fn describes(words: [Str], event: Event) -> Bool {
+  match event {
+    :control(level, value) =>
+      words is ["control", _, named, number] and named == level and Amount.read(number) == value
+    :sample(name, value) =>
+      words is ["sample", _, named, written] and named == name and written == value
+    :lot_change(lot) => words is ["lot", _, named] and named == lot
+    :recalibration => words is ["recalibrate", _]
+  }
 }
 
 fn parse_event(line: Line) -> Event {

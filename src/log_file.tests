@@ -59,3 +59,10 @@ test "a refused event is reported" {
   expect problem("control a mid 10\nsample a S1 1\nsample a S1 2")
     == "line 3: sample S1 isn't due for a rerun, so a second measurement needs a name of its own"
 }
+
+test "a replay keeps the lines before a mistake, and none after it" {
+  var bench = Lab.new(plan_file.parse(two_assays))
+  mistake = each("control a mid 9,9", "control a low 10", "recalibrate a now")
+  expect replay(edit bench, "lot a A\n{mistake}\nlot a B") fails LineError { number: 2, .. }
+  expect bench.assays["a"].lot == "A" and bench.assays["a"].controls.is_empty()
+}

@@ -27,6 +27,9 @@ fn read_input(path: Path?) -> List<u8> {
 }
 
 fn run(options: Options) {
+  // There's no report from part of a log, since the rest may have a failed control.
+  claim before report.render(_) { log_file.replay returned _ }
+
   plan_bytes = read_input(options.plan.path())
   plans = plan_file.parse(plan_bytes) catch error {
     fail Failure { exit_code: 1, message: "{options.plan.text()}: {error}" }
