@@ -31,6 +31,16 @@ test "each kind of pattern is read" {
   expect parse_pattern("7T") == :trend(7)
 }
 
+test "a pattern keeps whatever numbers it's written with" (first: u16, gaps: u16, limit: Limit) {
+  count = Int(first) + 1
+  window = count + gaps
+  expect parse_pattern("{count}-{limit}s") == :shift(Shift { count, window: count, limit })
+  expect parse_pattern("{count}of{window}-{limit}s") == :shift(Shift { count, window, limit })
+  expect parse_pattern("{count}x") == :shift(Shift { count, window: count, limit: 0 })
+  expect parse_pattern("R-{limit}s") == :range(limit)
+  expect parse_pattern("{count + 1}T") == :trend(count + 1)
+}
+
 test "a misspelled pattern is refused" {
   expect parse_pattern(each("", "x", "13s", "1-3", "1-s", "R4s", "of3-2s", "1-2.555s")) is none
 }
