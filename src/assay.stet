@@ -84,7 +84,12 @@ pub spec fn Assay.is_new(self, assay_plan: Plan) -> Bool {
     and @timeline.marks.is_empty()
 }
 
-pub fn Assay.status(self) -> Status { @timeline.status() }
+pub fn Assay.status(self) -> Status {
+  // The other claims call this, so they wouldn't all notice a slip in it.
+  claim result == @timeline.status()
+
+  @timeline.status()
+}
 
 // Returns none if the sample hasn't been measured.
 pub fn Assay.sample(self, name: Str) -> Sample? {
@@ -130,6 +135,7 @@ pub fn Assay.lists(self) -> Lists {
     @sample(listed.name) == listed and listed.standing is :rerun(_)
   }
 
+  // No sample is missing from the list for its standing.
   claim every name, measurement in @measurements {
     match @timeline.standing(measurement.position) {
       :released => result.released.any(listed => listed.name == name)

@@ -9,6 +9,7 @@ pub type Step =
 
 // Returns the steps in the order in which to take them. There are none if all is well.
 pub fn next_steps(subject: Assay) -> List<Step> {
+  // Any correction comes first, then the controls that are due, and then any reruns.
   claim result
     == correction(subject) + due_controls(subject, subject.plan.levels.size) + reruns(subject)
 
