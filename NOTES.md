@@ -9,6 +9,9 @@
    that are still waiting are rerun.
 3. **What corrects a failure?** The spec names recalibrations and lot changes, so either does, and
    nothing else. A lab that blames a bad control vial still has to do one of them.
+4. **Should any other lot correct a failure?** Here it does, even one that was used before, or the
+   first that the log names. So a lab that doesn't log its lot at the start can clear a failure by
+   naming the lot that it was using all along. Every level still has to pass again.
 
 ## Rules that must always hold
 1. A result is released only when an accepted control of every level comes before it and after it,

@@ -79,22 +79,37 @@ fn main() {
 ```
 
 ## How far to trust it
-Proved, for every plan and every order of events:
+Proved, for every plan, with any number of levels, and every order of events:
 - A released result has an accepted control of every level before it and after it, with no failed
-  control, lot change or recalibration in between.
-- A control is accepted exactly when no rule's pattern is found, and rejected exactly when a
-  rejection rule's is, which stops the assay. A control past a limit such as `1-3s` is always
-  found. Finding the patterns that span several controls is only tested.
+  control, lot change or recalibration in between. It's never changed or taken back.
+- Each kind of rule is broken exactly when the table above says, whatever its numbers. The rules look
+  back over every control since a failure was last corrected, and no others.
+- A control is accepted exactly when it breaks no rule, and fails exactly when it breaks a rejection
+  rule, which stops the assay. So under `2-2s` or `10x`, the second high control in a row or the
+  tenth on one side is never accepted.
 - No control is ever struck from the record or judged again. After a failure, no number of repeats
   restarts the assay, and a suspect sample stays suspect until it's measured again.
+- The lot in use is the last one named. Only a recalibration or a different lot corrects a failure.
+- An assay's status and each sample's standing are just as "How it decides" says. So nothing is
+  stopped, held back or sent for a rerun without cause.
 - Every sample is in exactly one list, once.
-- A released result is never changed or taken back.
-- An event changes no other assay, and a refused event changes nothing.
+- The next steps are any correction that's needed, each level that's holding something up, and any
+  reruns with a round of controls after them. There are none exactly when the assay is trusted and
+  all its samples are released.
+- `Lab.record` gives the event to the named assay, once. It changes no other assay, and a refused
+  event changes nothing.
+- Once a log's line has been split into words, it's recorded as it's written, or the replay fails.
+  The command makes no report after a replay that failed.
+
+The proofs start from a plan that has been read and a line's words, and stop at what the library
+returns. They cover the calls that return, and don't rule out a panic or running out of memory.
 
 Only tested:
-- The longer patterns, the moves between statuses, and that results are released as soon as they may
-  be. These are compared with a separate, slow model on random logs.
-- That following the next steps, with good controls, releases every sample.
-- Reading the two files, passing each event to its assay, and printing the report.
+- Reading the plan, including that a rule's name, such as `10x`, gives the right kind and numbers.
+- Splitting a log into lines and words, taking every line in order, and accepting each good one.
+- The printed report, and the order of the samples in each list. A separate, slow model checks those,
+  apart from the wording of steps and reasons, on random logs for one to four levels.
+- That following the next steps, with good controls, releases every sample, for one to four levels.
+- The error messages and exit codes, and a log of half a million samples.
 
 [NOTES.md](NOTES.md) has the open questions and the finer rules.
