@@ -85,8 +85,7 @@ pub spec fn Assay.is_new(self, assay_plan: Plan) -> Bool {
 }
 
 pub fn Assay.status(self) -> Status {
-  // The other claims call this, so they wouldn't all notice a slip in it.
-  claim result == @timeline.status()
+  claim result == timeline.status_after(@timeline.marks, @plan.levels.size)
 
   @timeline.status()
 }

@@ -86,7 +86,7 @@ pub spec fn is_accepted_after(marks: [Mark], level: Int, position: Int) -> Bool 
 }
 
 // The position of the level's latest control, or none if it has none or that one wasn't accepted.
-pub spec fn latest_if_accepted(marks: [Mark], level: Int) -> Int? {
+spec fn latest_if_accepted(marks: [Mark], level: Int) -> Int? {
   claim if result is some(at) { 0 <= at < marks.size }
 
   last = marks.last() else return none
@@ -104,9 +104,13 @@ spec fn is_confirmed(marks: [Mark], level_count: Int, position: Int) -> Bool {
   }
 }
 
-spec fn is_stopped(marks: [Mark], level_count: Int) -> Bool {
-  has_uncorrected_failure(marks)
-    or any level in 0..level_count { not is_accepted_before(marks, level, marks.size) }
+// An assay's status, worked out from its history alone.
+pub spec fn status_after(marks: [Mark], level_count: Int) -> Status {
+  has_passed = every level in 0..level_count { is_accepted_before(marks, level, marks.size) }
+  if has_uncorrected_failure(marks) or not has_passed { return :stopped }
+
+  is_clean = every level in 0..level_count { latest_if_accepted(marks, level) is not none }
+  if is_clean { :trusted } else { :warned }
 }
 
 spec fn has_uncorrected_failure(marks: [Mark]) -> Bool {
@@ -137,11 +141,7 @@ pub fn Timeline.new(level_count: Size) -> Timeline {
 }
 
 pub fn Timeline.status(self) -> Status {
-  claim (result == :stopped) == is_stopped(@marks, @checks.size)
-  claim if result != :stopped {
-    (result == :trusted)
-      == every level in 0..@checks.size { latest_if_accepted(@marks, level) is not none }
-  }
+  claim result == status_after(@marks, @checks.size)
 
   if @checks.has(:unchecked) { :stopped } else if @checks.has(:warned) { :warned } else { :trusted }
 }
