@@ -30,7 +30,7 @@ with any numbers:
 | `2-2s` | 2 in a row are more than 2 SD out on the same side | all levels, or one |
 | `2of3-2s` | 2 of the last 3 are, including the latest | all levels, or one |
 | `10x` | 10 in a row are on the same side of the mean | all levels, or one |
-| `R-4s` | one is above +2 SD and another below -2 SD, within a round | all levels |
+| `R-4s` | the latest and another in its round are more than 2 SD out on opposite sides | all levels |
 | `7T` | 7 in a row keep rising, or keep falling | one level |
 
 ## The log
@@ -98,15 +98,15 @@ Proved, for every plan, with any number of levels, and every order of events:
   all its samples are released.
 - `Lab.record` gives the event to the named assay, once. It changes no other assay, and a refused
   event changes nothing.
-- Once a log's line has been split into words, it's recorded as it's written, or the replay fails.
-  The command makes no report after a replay that failed.
+- Recording a line of the log calls `Lab.record` with just what its words say, or else fails the
+  replay. The command makes no report after a replay that failed.
 
 The proofs start from a plan that has been read and a line's words, and stop at what the library
 returns. They cover the calls that return, and don't rule out a panic or running out of memory.
 
 Only tested:
 - Reading the plan, including that a rule's name, such as `10x`, gives the right kind and numbers.
-- Splitting a log into lines and words, taking every line in order, and accepting each good one.
+- Splitting a log into lines and words, recording every line in order, and accepting each good one.
 - The printed report, and the order of the samples in each list. A separate, slow model checks those,
   apart from the wording of steps and reasons, on random logs for one to four levels.
 - That following the next steps, with good controls, releases every sample, for one to four levels.
