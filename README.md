@@ -58,23 +58,22 @@ A sample is:
 - **waiting** otherwise.
 
 ## The library
-Start from src/lab.stet. The library reads no files, and you can build a plan with `Plan.new` in
-place of parsing one. In a file beside it:
+[standing.stet](standing.stet) lists what it offers. It reads no files, and you can build a plan with
+`Plan.new` in place of parsing one. In your own project, run `stet add THIS_FOLDER lab/standing`, and
+then:
 
 ```stet
-import ./lab { Lab }
-import ./plan_file
-import ./steps
+import lab/standing { Lab }
 
 fn main() {
-  var bench = Lab.new(plan_file.parse("assay glucose\nlevel low mean 5 sd 0.2\nreject 1-3s"))
+  var bench = Lab.new(standing.parse_plans("assay glucose\nlevel low mean 5 sd 0.2\nreject 1-3s"))
   bench.record("glucose", :control("low", 5.1))
   bench.record("glucose", :sample("S1", "5.4"))
 
   glucose = bench.assays["glucose"]
-  Console.print(glucose.status().name)               // trusted
-  Console.print(glucose.lists().waiting[0].name)     // S1
-  Console.print("{steps.next_steps(glucose).size}")  // 1, which is to pass the low control
+  Console.print(glucose.status().name)                  // trusted
+  Console.print(glucose.lists().waiting[0].name)        // S1
+  Console.print("{standing.next_steps(glucose).size}")  // 1, which is to pass the low control
 }
 ```
 

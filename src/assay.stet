@@ -38,9 +38,9 @@ pub type Assay {
   pub readonly plan: Plan,
   pub readonly lot: Text? = none,
   pub readonly controls: List<Control> = [],
-  pub readonly measurements: Map<Text, Measurement> = Map(),
-  pub readonly timeline: Timeline,
-  pub readonly chart: Chart,
+  internal readonly measurements: Map<Text, Measurement> = Map(),
+  internal readonly timeline: Timeline,
+  internal readonly chart: Chart,
 }
   claim @timeline.checks.size == @plan.levels.size and @chart.by_level.size == @plan.levels.size
   claim every _, measurement in @measurements {

@@ -1,4 +1,4 @@
-// The library's front door: all of a lab's assays, by name.
+// All of a lab's assays, by name.
 import ./assay { Assay, Event, Refusal }
 import ./plan { Plan }
 

@@ -31,7 +31,8 @@ pub PlanError is Shown {
 }
 
 // Refuses a plan under which no control could ever fail, or whose levels can't be told apart.
-pub fn Plan.new(name: Str, take levels: List<Level>, take rules: List<Rule>) -> Plan {
+pub fn Plan.new(name: Str, take levels: List<Level>, take rules: List<Rule>) -> Plan
+    fails PlanError {
   claim succeeds
     == (old levels.size > 0
       and has_distinct_names(old levels)
