@@ -3,7 +3,7 @@
 Replays a lab's control measurements through warning and rejection rules, and decides which sample
 results may be released and which must be rerun. It's a Stet library, with a small command.
 
-    stet build -o tmp/standing
+    stet build src/standing/main.stet -o tmp/standing
     tmp/standing demo/plan.txt demo/log.txt
 
 That prints [demo/report.txt](demo/report.txt): each assay's status, its three lists of samples, its

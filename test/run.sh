@@ -2,6 +2,10 @@
 # Tries the built program, $PROGRAM, on a very long log and on output that can't be written.
 set -eu
 
+scratch=$(mktemp -d)
+trap 'rm -rf "$scratch"' EXIT
+cd "$scratch"
+
 cat > plan <<END
 assay a
 level low mean 10 sd 1

@@ -1,9 +1,9 @@
 // These tests run the real main on a simulated machine.
 import server/scenarios { CommandResult, run_command }
 
-const demo_plan: Str = embed "../demo/plan.txt"
-const demo_log: Str = embed "../demo/log.txt"
-const demo_report: Str = embed "../demo/report.txt"
+const demo_plan: Str = embed "../../demo/plan.txt"
+const demo_log: Str = embed "../../demo/log.txt"
+const demo_report: Str = embed "../../demo/report.txt"
 
 fn with_demo(scene: fn()) {
   scenarios.run(main, autostart: false, files: [("plan", demo_plan), ("log", demo_log)], scene)
@@ -53,12 +53,12 @@ fn damaged(file: Str, position: u16, new_byte: u8?) -> List<u8> {
 }
 
 test "a damaged plan is read or refused, without a panic" (position: u16, new_byte: u8?) {
-  plans = plan_file.parse(damaged(demo_plan, position, new_byte)) catch _ { return }
-  expect report.render(Lab.new(plans)).contains(": stopped\n")
+  plans = standing.parse_plans(damaged(demo_plan, position, new_byte)) catch _ { return }
+  expect standing.render(Lab.new(plans)).contains(": stopped\n")
 }
 
 test "a damaged log is read or refused, without a panic" (position: u16, new_byte: u8?) {
-  var bench = Lab.new(plan_file.parse(demo_plan))
-  log_file.replay(edit bench, damaged(demo_log, position, new_byte)) catch _ { return }
-  expect report.render(bench).starts_with("glucose")
+  var bench = Lab.new(standing.parse_plans(demo_plan))
+  standing.replay(edit bench, damaged(demo_log, position, new_byte)) catch _ { return }
+  expect standing.render(bench).starts_with("glucose")
 }

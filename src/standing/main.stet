@@ -4,11 +4,8 @@
 // be read, and with 3 if output was lost.
 import cli
 import io
+import standing { Lab }
 import system
-import ./lab { Lab }
-import ./log_file
-import ./plan_file
-import ./report
 
 // Replays a lab's controls, and says which results may be released and which must be rerun.
 data Options {
@@ -28,20 +25,20 @@ fn read_input(path: Path?) -> List<u8> {
 
 fn run(options: Options) {
   // There's no report from part of a log, since the rest may have a failed control.
-  claim before report.render(_) { log_file.replay returned _ }
+  claim before standing.render(_) { standing.replay returned _ }
 
   plan_bytes = read_input(options.plan.path())
-  plans = plan_file.parse(plan_bytes) catch error {
+  plans = standing.parse_plans(plan_bytes) catch error {
     fail Failure { exit_code: 1, message: "{options.plan.text()}: {error}" }
   }
 
   var bench = Lab.new(plans) catch _ { panic("a plan file's assays have distinct names") }
   log_bytes = read_input(options.log?.path())
-  log_file.replay(edit bench, log_bytes) catch error {
+  standing.replay(edit bench, log_bytes) catch error {
     fail Failure { exit_code: 1, message: "{options.log?.text() else "standard input"}: {error}" }
   }
 
-  io.with_stdout(add => add(report.render(bench))) catch error {
+  io.with_stdout(add => add(standing.render(bench))) catch error {
     fail Failure { exit_code: 3, message: "the output is incomplete: {error}" }
   }
 }
