@@ -66,3 +66,15 @@ test "a replay keeps the lines before a mistake, and none after it" {
   expect replay(edit bench, "lot a A\n{mistake}\nlot a B") fails LineError { number: 2, .. }
   expect bench.assays["a"].lot == "A" and bench.assays["a"].controls.is_empty()
 }
+
+test "the lot in use doesn't correct a failure when it's typed a little differently" {
+  lot = each("G-101\u{a0}", "G-101\u{200b}", "g-101")
+  expect replayed("lot a G-101\ncontrol a mid 99\nlot a {lot}") fails LineError { number: 3, .. }
+}
+
+test "a released sample can't get into a second list under a name that looks the same" {
+  name = each("\u{c9}1\u{a0}", "\u{c9}\u{200b}1", "E\u{301}1")
+  expect replayed(
+    "control a mid 10\nsample a \u{c9}1 5\ncontrol a mid 10\nsample a {name} 7"
+  ) fails LineError { number: 4, .. }
+}
