@@ -45,6 +45,16 @@ test "the lot in use isn't a correction" {
   expect assay.timeline.needs_correction
 }
 
+test "the lot in use is known in either case, and with spaces around it" (lot: Text) {
+  var assay = replay([:lot_change(lot), low(9)])
+  retyped = each(lot.lower_ascii(), lot.upper_ascii(), " {lot}\u{a0}")
+  expect assay.record(:lot_change(retyped)) fails :same_lot(_)
+  expect assay.lot == lot and assay.timeline.needs_correction
+
+  assay.record(:lot_change("{lot}2"))
+  expect not assay.timeline.needs_correction
+}
+
 test "the lot in use is remembered through a recalibration" {
   var assay = replay([:lot_change("A"), each(low(), low(9)), :recalibration, low(9)])
   expect assay.record(:lot_change("A")) fails :same_lot("A")

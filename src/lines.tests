@@ -1,3 +1,5 @@
+import unicode
+
 fn numbered(file: [u8]) -> List<Text> {
   var found = List<Text>()
   each_line(file, line => found.push("{line.number}:{line.words.join("|")}"))
@@ -20,4 +22,36 @@ test "an amount is never rounded" {
   line = Line { number: 1, words: [] }
   expect line.amount("-999999999999.999999") == -999999999999.999999
   expect line.amount(each("0.0000001", "5,4", "NaN", "10000000000000")) fails LineError { .. }
+}
+
+fn chars_where(is_wanted: fn(Char) -> Bool) -> List<Char> {
+  var found = List<Char>()
+  for code in 0..=0x10ffff {
+    if Char.of(u32(code)) is some(char) and is_wanted(char) { found.push(char) }
+  }
+
+  found
+}
+
+test "every kind of space separates words" {
+  for space in chars_where(char => char.is_space() and not char.is_unsafe_to_print()) {
+    expect numbered("{space}a{space}b{space}#c") == ["1:a|b"]
+  }
+}
+
+test "every invisible character is refused in a word, and allowed in a comment" {
+  for hidden in chars_where(unicode.is_default_ignorable) {
+    for word in ["{hidden}bc", "b{hidden}c", "bc{hidden}"] {
+      expect numbered("a {word}") fails LineError { number: 1, .. }
+    }
+
+    if not hidden.is_unsafe_to_print() { expect numbered("a #{hidden}") == ["1:a"] }
+  }
+}
+
+test "every accented letter is read the same, whether it's typed whole or in parts" {
+  for letter in chars_where(unicode.is_letter) {
+    parts = unicode.nfd("{letter}")
+    if parts != "{letter}" { expect numbered(parts) == numbered("{letter}") }
+  }
 }
