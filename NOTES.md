@@ -33,10 +33,13 @@
   one that corrects a failure.
 - Controls are judged while an assay is stopped too, and a failure after a correction needs another.
 - A level's mean and SD hold for the whole log, whatever the reagent lot.
-- Naming the lot that's in use is refused. An assay's first `lot` line always counts as a change.
+- Naming the lot that's in use is refused, in upper or lower case.
+- An assay's first `lot` line always counts as a change.
 - Measuring a waiting or released sample again is refused, so a replicate needs a name of its own.
-- Names are single words, compared exactly. A sample's name belongs to its assay, so S1 can be
-  released for glucose and waiting for protein.
+- Other names are compared exactly, so S1 and s1 are two samples. A sample's name belongs to its
+  assay, so S1 can be released for glucose and waiting for protein.
+- In a file, names are single words. Any kind of space ends a word, an accent is read the same
+  however it was typed, and an invisible character in a word is refused.
 - A sample's value is any one word, and is printed as it was written.
 - Means, SDs and control values are exact, with up to 6 decimal places and a size of up to about
   9 trillion. A rule's limit has up to 2 places. Anything more is refused, and never rounded.

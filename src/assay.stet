@@ -1,4 +1,5 @@
 // One assay's record: its controls, its reagent lot and its samples.
+import unicode
 import ./chart { Chart, Judgment }
 import ./plan { Level, Plan }
 import ./rules { Amount, Limit, Reading }
@@ -166,7 +167,8 @@ pub fn Assay.record(edit self, event: Event) fails Refusal {
     :control(name, _) => not @plan.levels.any(level => level.name == name)
     :sample(name, _) =>
       (old self).sample(name) is some(earlier) and earlier.standing is :released | :waiting
-    :lot_change(lot) => old @lot == lot
+    :lot_change(lot) =>
+      old @lot is some(in_use) and unicode.name_key(in_use) == unicode.name_key(lot)
     :recalibration => false
   }
 
@@ -232,7 +234,10 @@ pub fn Assay.record(edit self, event: Event) fails Refusal {
     :sample(name, value) => @measure_sample(name, value)
     :lot_change(lot) => {
       // Otherwise naming the lot again would pass for correcting a failure.
-      if @lot == lot { fail :same_lot(lot) }
+      if @lot is some(in_use) and unicode.name_key(in_use) == unicode.name_key(lot) {
+        fail :same_lot(in_use)
+      }
+
       @lot = lot
       @change_setup()
     }

@@ -1,4 +1,5 @@
 // What plan files and log files share: lines of words, with comments.
+import unicode
 import ./rules { Amount }
 
 // A line that says something. Lines are numbered from 1.
@@ -28,9 +29,26 @@ pub fn each_line(file: [u8], handle: fn(Line) fails LineError) {
       fail LineError { number, message: "the line has a character that can't be printed" }
     }
 
-    var words = text.words().list()
+    // Otherwise one name could pass for two, by a no-break space or by how an accent was typed.
+    composed = unicode.nfc(text)
+    var words = unicode.words(composed)
     if words.find_where(word => word.starts_with("#")) is some(comment) { words.truncate(comment) }
-    if not words.is_empty() { handle(Line { number, words }) }
+    if words.is_empty() { continue }
+
+    line = Line { number, words }
+    line.check_visible()
+    handle(line)
+  }
+}
+
+// An invisible character can't just be dropped, since a soft hyphen may stand for a minus sign.
+fn Line.check_visible(self) {
+  for word in @words {
+    for char in word.chars {
+      if unicode.is_default_ignorable(char) {
+        fail @error("the line has an invisible character, U+{Int(char).hex(4).upper_ascii()}")
+      }
+    }
   }
 }
 

@@ -16,6 +16,10 @@ test "text that can't be shown is refused" {
   expect numbered([10, 0xff]) fails LineError { number: 2, .. }
   expect numbered("a\u{1b}[2J") fails LineError { number: 1, .. }
   expect numbered("# note\rcontrol glucose low 9") fails LineError { number: 1, .. }
+  expect numbered("\u{ad}5") fails LineError {
+    message: "the line has an invisible character, U+00AD",
+    ..,
+  }
 }
 
 test "an amount is never rounded" {
