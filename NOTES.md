@@ -44,4 +44,5 @@
 - Means, SDs and control values are exact, with up to 6 decimal places and a size of up to about
   9 trillion. A rule's limit has up to 2 places. Anything more is refused, and never rounded.
 - The report rounds a control's distance away from zero, lists samples in the order in which they
-  were first measured, and leaves out empty sections.
+  were first measured, and leaves out empty sections. A section's columns aren't lined up if an
+  entry is more than 80 characters wide.

@@ -27,8 +27,16 @@ fn section(title: Str, rows: [List<Text>]) -> Text {
   if rows.is_empty() { return "" }
 
   var text = "  {title}\n"
-  for line in unicode.format_table(rows, []).lines() { text.add("    {line}\n") }
+  for line in in_columns(rows).lines() { text.add("    {line}\n") }
   text
+}
+
+const terminal_width = 80
+
+// A cell that's wider than a terminal would pad every row to its size, so then none is padded.
+fn in_columns(rows: [List<Text>]) -> Text {
+  fits = rows.all(row => row.all(cell => unicode.display_width(cell) <= terminal_width))
+  if fits { unicode.format_table(rows, []) } else { rows.map(row => row.join("  ")).join("\n") }
 }
 
 fn sample_row(sample: Sample) -> List<Text> {
