@@ -10,6 +10,8 @@ test "blank lines and comments are skipped, but counted" {
   expect numbered("# top\n\n  a\tb  # why\nlot#2") == ["3:a|b", "4:lot#2"]
 }
 
+test "a comment starts at the first # word" { expect numbered("# a #b\nc #d e #f") == ["2:c"] }
+
 test "a file from Windows is read" { expect numbered("\u{feff}a\r\nb\r\n") == ["1:a", "2:b"] }
 
 test "text that can't be shown is refused" {

@@ -1,3 +1,5 @@
+import ./rules { Shift }
+
 fn problem(file: Str) -> Text {
   _ = parse(file) catch error { return error.text() }
   "none"
@@ -16,6 +18,52 @@ test "each assay gets its own levels and rules" {
     == ["warn 1-2s", "reject 1-3s", "reject 10x"]
   expect plans[1].levels.map(each_level => each_level.name) == ["x", "y"]
   expect plans[1].rules == [Rule { name: "7T", severity: :reject, pattern: :trend(7) }]
+}
+
+type PlanLine = next_assay | new_level(Target) | new_rules(Severity, extra: u8)
+
+// Adds a line of rules to the file, each with a length of its own, and returns what it should mean.
+fn write_rules(edit file: Text, severity: Severity, count: Int) -> List<Rule> {
+  var written = List<Rule>()
+  file.add(severity.name)
+  for _ in 0..count {
+    length = file.size + 1
+    pattern = rules.Pattern.shift(Shift { count: length, window: length, limit: 0 })
+    written.push(Rule { name: "{length}x", severity, pattern })
+    file.add(" {length}x")
+  }
+
+  file.add("\n")
+  written
+}
+
+fn write_level(edit file: Text, target: Target) -> Level {
+  name = "L{file.size}"
+  file.add("level {name} mean {target.mean} sd {target.sd}\n")
+  Level { name, target }
+}
+
+test "every level and rule is read as written, in any order and number of lines" (
+  plan_lines: List<PlanLine>,
+) {
+  var file = "", expected = List<Plan>()
+  for own_lines in plan_lines.split_where(line => line == :next_assay) {
+    name = "A{expected.size}"
+    file.add("assay {name}\n")
+
+    var levels = List<Level>(), lab_rules = write_rules(edit file, :reject, 1)
+    for line in own_lines {
+      if line is :new_level(target) { levels.push(write_level(edit file, target)) }
+      if line is :new_rules(severity, extra) {
+        lab_rules.extend(write_rules(edit file, severity, 1 + Int(extra)))
+      }
+    }
+
+    levels.push(write_level(edit file, Target { mean: 0, sd: 1 }))
+    expected.push(Plan.new(name, levels, lab_rules))
+  }
+
+  expect parse(file) == expected
 }
 
 test "a plan under which nothing could fail is refused" {
