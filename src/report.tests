@@ -29,3 +29,19 @@ test "a long word in any column costs the report little more than its own size" 
   expect report_for(plan_text, log + extra + ending).size
     <= report_for(plan_text, log + ending).size + 10 * long.size
 }
+
+test "every step is printed, with every sample that's to be rerun" {
+  levels = List.filled_by(each(1..6), number => "L{number}")
+  samples = List.filled_by(each(1, 3, 200), number => "S{number}")
+  plan_text = "assay a\nreject 1-3s\n" + levels.map(name => "level {name} mean 0 sd 1").join("\n")
+  log = "control a L0 9\n" + samples.map(name => "sample a {name} 1").join("\n")
+
+  round = levels.map(name => "Pass the {name} control with no warning.")
+  var expected: List<Text> = [
+    "Recalibrate, or change the reagent lot. Repeating the control isn't enough.",
+  ]
+  expected += round + ["Rerun {samples.join(", ")}."] + round
+
+  (_, printed) = report_for(plan_text, log).cut_text("  Next steps\n")
+  expect printed == List.filled_by(expected.size, at => "    {at + 1}. {expected[at]}\n").join("")
+}
