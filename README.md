@@ -12,7 +12,7 @@ needed to resume. With no log named, it reads standard input.
 
 It exits with 0 once the report is printed, even if an assay is stopped. A mistake in either file
 gives its line number, no report and exit code 1. A wrong command line or an unreadable file gives
-2, and lost output 3.
+2, and lost output 3, or the usual 141 if it went to a pipe that was closed.
 
 ## The plan
     assay glucose

@@ -33,6 +33,9 @@ echo "495000 5 5000 500" | diff - counts
 
 cat log | "$PROGRAM" plan | cmp - report
 
+{ code=0; "$PROGRAM" plan log || code=$?; echo "$code" > code; } | head -n 1 > /dev/null
+echo 141 | diff - code
+
 if [ -w /dev/full ]; then
   code=0
   "$PROGRAM" plan < /dev/null > /dev/full 2> error || code=$?

@@ -1,7 +1,7 @@
 // standing PLAN [LOG]
 //
 // Exits with 1 for a mistake in either file, with 2 for a wrong command line or a file that can't
-// be read, and with 3 if output was lost.
+// be read, and with 3 if output was lost, or 141 for a closed pipe.
 import cli
 import io
 import standing { Lab }
