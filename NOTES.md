@@ -4,14 +4,23 @@
 1. **Is a control that only draws a warning "accepted"?** Here it isn't: it stops nothing and
    releases nothing, and results wait until that level passes cleanly. Many labs release on a
    warning, but then the first of two high controls in a row would release results.
-2. **Should a long pattern recall results?** When the tenth control on one side fails, the nine
-   before it were accepted at the time, and what they released stays released. Only the results
-   that are still waiting are rerun.
+2. **Should a pattern recall results?** When the tenth control on one side fails, the nine before it
+   were accepted at the time, and what they released stays released. So does what the first of two
+   high controls released, if the plan has no `warn 1-2s`. The alternative is to rerun everything
+   that the pattern's controls released, which would take released results back.
 3. **What corrects a failure?** The spec names recalibrations and lot changes, so either does, and
    nothing else. A lab that blames a bad control vial still has to do one of them.
-4. **Should any other lot correct a failure?** Here it does, even one that was used before, or the
-   first that the log names. So a lab that doesn't log its lot at the start can clear a failure by
-   naming the lot that it was using all along. Every level still has to pass again.
+4. **Should any other lot correct a failure?** Here it does, even the first that the log names, or
+   one that failed before. So a failure and then `lot A`, or `lot A`, a failure, `lot B` and `lot A`,
+   let good repeats restart an assay on the very lot and calibration that failed. The alternative is
+   to require a recalibration in those two cases, even of a lab whose first named lot really is new.
+5. **Is a result that was measured under a warning good?** Here it's released by the next accepted
+   controls, though the control just before it wasn't accepted: an earlier one counts. The
+   alternative is to rerun it.
+6. **Should a repeat take a warned control out of a pattern?** Low at +2.5 SD and then high at
+   -2.5 SD fails `R-4s`. With a good repeat of low between them, both are only warnings, and a good
+   repeat of high releases the results. `2-2s` is the same. The alternative is to compare all the
+   controls of a run, and for that the log would have to say where each run starts.
 
 ## Rules that must always hold
 1. A result is released only when an accepted control of every level comes before it and after it,

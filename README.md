@@ -43,11 +43,14 @@ starts a comment.
     control glucose high 14.8
     sample glucose S1 5.4
 
+Name each assay's lot at the start. Its first `lot` line counts as a change of lot wherever it comes,
+so a late one sends waiting results for a rerun, or passes for the correction of a failure.
+
 ## How it decides
 A control is *accepted* if it breaks no rule at all. An assay is:
 - **stopped** at first, and after a failed control, a recalibration or a lot change, until every
   level has been accepted again. After a failure, controls only count once the assay has been
-  recalibrated or given a new lot.
+  recalibrated or its lot has been changed.
 - **warned** if it isn't stopped, but some level's latest control broke a warning rule.
 - **trusted** otherwise.
 
@@ -88,10 +91,11 @@ Proved, for every plan, with any number of levels, and every order of events:
   tenth on one side is never accepted.
 - No control is ever struck from the record or judged again. After a failure, no number of repeats
   restarts the assay, and a suspect sample stays suspect until it's measured again.
-- The lot in use is the last one named. Only a recalibration or a different lot corrects a failure.
+- The lot in use is the last one named. A failure is only corrected by a recalibration, or by naming
+  a lot that isn't the last one named. That may be the first in the log, or one that failed earlier.
 - An assay's status and each sample's standing are just as "How it decides" says. So nothing is
   stopped, held back or sent for a rerun without cause.
-- Every sample is in exactly one list, once.
+- Every sample is in exactly one list, once. Samples are told apart by their exact names.
 - The next steps are any correction that's needed, each level that's holding something up, and any
   reruns with a round of controls after them. There are none exactly when the assay is trusted and
   all its samples are released.
@@ -106,9 +110,12 @@ returns. They cover the calls that return, and don't rule out a panic or running
 Only tested:
 - Reading the plan, including that a rule's name, such as `10x`, gives the right kind and numbers.
 - Splitting a log into lines and words, recording every line in order, and accepting each good one.
+- That a name can't pass for another by its spaces, its invisible characters or how an accent was
+  typed in a file, nor a lot by its case. Letters that look alike, such as O and 0, aren't caught.
 - The printed report, and the order of the samples in each list. A separate, slow model checks those,
   apart from the wording of steps and reasons, on random logs for one to four levels.
 - That following the next steps, with good controls, releases every sample, for one to four levels.
-- The error messages and exit codes, and a log of half a million samples.
+- The error messages and exit codes, a log of half a million samples, and using the library from
+  another project.
 
 [NOTES.md](NOTES.md) has the open questions and the finer rules.

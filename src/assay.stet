@@ -195,7 +195,8 @@ pub fn Assay.record(edit self, event: Event) fails Refusal {
   // The lot in use is the last one that was named.
   claim @lot == if succeeds and event is :lot_change(lot) { lot } else { old @lot }
 
-  // A failure is never corrected while the calibration and the lot both stay as they were.
+  // A failure is never corrected while the calibration and the lot on record both stay as they
+  // were. The first lot to be named counts as a change (NOTES.md, question 4).
   claim if old @timeline.needs_correction and not @timeline.needs_correction {
     event == :recalibration or @lot != old @lot
   }
