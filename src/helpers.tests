@@ -19,3 +19,28 @@ pub fn replay(events: [Event]) -> Assay {
   for event in events { glucose.record(event) }
   glucose
 }
+
+// The plan that stories are told against.
+pub const story_plan = """
+  assay glucose
+    level low   mean 5.0   sd 0.2
+    level high  mean 15.0  sd 0.5
+    warn 1-2s
+    reject 1-3s 2-2s R-4s 4-1s 10x
+  """
+
+// Writes out the log for a story, such as "lot A, good, S1, fail".
+pub fn story_log(story: Str) -> Text {
+  story.split_text(", ").map(part => log_lines(part)).join("\n")
+}
+
+fn log_lines(part: Str) -> Text {
+  match part.words().list() {
+    ["good"] => "control glucose low 5.0\ncontrol glucose high 15.0"
+    ["fail"] => "control glucose low 5.8"
+    ["warn"] => "control glucose low 5.5"
+    ["recalibrate"] => "recalibrate glucose"
+    ["lot", lot] => "lot glucose {lot}"
+    else => "sample glucose {part} 5.4"
+  }
+}
