@@ -24,3 +24,34 @@ test "naming the first lot late doesn't correct a failure" {
   expect glucose.sample("S1")?.standing == :rerun(:measured_while_stopped)
   expect glucose.status() == :stopped
 }
+
+// Each of these is followed by good controls, a sample and more good controls.
+table Turn      | story: Str {
+  failure       | "fail"
+  recalibrate   | "recalibrate"
+  lot_a         | "lot A"
+  lot_a_retyped | "lot a"
+  lot_b         | "lot B"
+  lot_c         | "lot C"
+}
+
+test "a result is released just when its lot hasn't failed since the last recalibration" (
+  turns: List<Turn>,
+) {
+  var bench = Lab.new(parse_plans(story_plan))
+  var lot = turns.first_where(turn => turn.story.starts_with("lot"))?.story else "no lot"
+  var failed = Set<Text>()
+  for number, turn in turns {
+    replay(edit bench, story_log(turn.story)) catch error {
+      expect turn.story.equals_no_case_ascii(lot) and error.message.ends_with("already in use")
+    }
+
+    if turn.story.starts_with("lot") { lot = turn.story }
+    if turn == :failure { failed.add(lot.lower_ascii()) }
+    if turn == :recalibrate { failed.clear() }
+
+    replay(edit bench, story_log("good, S{number}, good"))
+    expect (bench.assays["glucose"].sample("S{number}")?.standing == :released)
+      == not failed.has(lot.lower_ascii())
+  }
+}

@@ -106,6 +106,11 @@ pub fn Assay.sample(self, name: Str) -> Sample? {
     }
   }
 
+  // Nor if it was measured on a lot that had failed since the last recalibration.
+  claim if result?.standing == :released and @measurements.get(name) is some(latest) {
+    not timeline.follows_failure_on_its_lot(@timeline.marks, latest.position)
+  }
+
   @describe(name, try @measurements.get(name))
 }
 
@@ -240,9 +245,9 @@ pub fn Assay.record(edit self, event: Event) fails Refusal {
       }
 
       @lot = lot
-      @change_setup()
+      @change_setup(:lot_change(unicode.name_key(lot)))
     }
-    :recalibration => @change_setup()
+    :recalibration => @change_setup(:recalibration)
   }
 }
 
@@ -258,7 +263,8 @@ spec fn Assay.is_mark_of(self, event: Event, mark: Mark) -> Bool {
       and @chart.all_levels.last() == control.reading
       and @chart.is_right(control.judgment, level, @plan.rules)
     :sample(_, _) => mark == :sample
-    :lot_change(_) | :recalibration => mark == :change
+    :lot_change(lot) => mark is :lot_change(key) and key == unicode.name_key(lot)
+    :recalibration => mark == :recalibration
   }
 }
 
@@ -311,9 +317,11 @@ fn Assay.measure_sample(edit self, name: Str, value: Str) fails Refusal {
   @timeline.record(:sample)
 }
 
-fn Assay.change_setup(edit self) {
+fn Assay.change_setup(edit self, change: Mark) {
+  require change is :recalibration | :lot_change(_)
+
   // Only a correction starts a new chart. If every change did, a lab that recalibrates each morning
   // would never see a long run on one side.
   if @timeline.needs_correction { @chart = Chart.new(@plan.levels.size) }
-  @timeline.record(:change)
+  @timeline.record(change)
 }

@@ -1,10 +1,14 @@
 // Decides an assay's status, and which of its results may be released. It knows only the order in
-// which things happened and the verdict on each control, and nothing of names or values.
+// which things happened, the verdict on each control and which lots are the same.
 
 pub type Verdict = accepted | warned | rejected
 
-// One thing that happened. A `change` is a recalibration or a new reagent lot.
-pub type Mark = control(level: Size, verdict: Verdict) | sample | change
+// One thing that happened. Two reagent lots are the same if their keys are equal.
+pub type Mark =
+  | control(level: Size, verdict: Verdict)
+  | sample
+  | recalibration
+  | lot_change(key: Text)
 
 pub type Status = trusted | warned | stopped
 pub type RerunReason = measured_while_stopped | control_failed | setup_changed
@@ -32,6 +36,11 @@ pub type Timeline {
         is_accepted_before(@marks, level, position) and is_accepted_after(@marks, level, position)
       }
     }
+  }
+
+  // No result is released from a lot that had failed, unless the assay was recalibrated in between.
+  claim every position, standing in @settled {
+    if standing == :released { not follows_failure_on_its_lot(@marks, position) }
   }
 
   // A failure stands, and leaves every level unchecked, until there's a change after it.
@@ -71,7 +80,34 @@ spec fn accepts(mark: Mark, level: Int) -> Bool {
   mark is :control(measured, :accepted) and measured == level
 }
 
-spec fn interrupts(mark: Mark) -> Bool { mark is :change | :control(_, :rejected) }
+spec fn is_change(mark: Mark) -> Bool { mark is :recalibration | :lot_change(_) }
+
+spec fn interrupts(mark: Mark) -> Bool { is_change(mark) or mark is :control(_, :rejected) }
+
+spec fn last_lot(marks: [Mark]) -> Text? {
+  last = marks.last() else return none
+  if last is :lot_change(lot) { lot } else { last_lot(marks[..marks.size - 1]) }
+}
+
+spec fn first_lot(marks: [Mark]) -> Text? {
+  last = marks.last() else return none
+  if first_lot(marks[..marks.size - 1]) is some(earlier) { return earlier }
+  if last is :lot_change(lot) { lot } else { none }
+}
+
+// The lot that was in use at this position. The first to be named was in use from the start.
+spec fn lot_at(marks: [Mark], position: Int) -> Text? {
+  last_lot(marks[..position.clamp(0, marks.size)]) else first_lot(marks)
+}
+
+// A control failed earlier on the same lot, and the assay wasn't recalibrated in between.
+pub spec fn follows_failure_on_its_lot(marks: [Mark], position: Int) -> Bool {
+  position <= marks.size and any failure in 0..position {
+    marks[failure] is :control(_, :rejected)
+      and lot_at(marks, failure) == lot_at(marks, position)
+      and every between in failure..position { marks[between] != :recalibration }
+  }
+}
 
 pub spec fn is_accepted_before(marks: [Mark], level: Int, position: Int) -> Bool {
   position <= marks.size and any at in 0..position {
@@ -117,7 +153,7 @@ spec fn has_uncorrected_failure(marks: [Mark]) -> Bool {
   last = marks.last() else return false
   match last {
     :control(_, :rejected) => true
-    :change => false
+    :recalibration | :lot_change(_) => false
     else => has_uncorrected_failure(marks[..marks.size - 1])
   }
 }
@@ -130,7 +166,7 @@ pub spec fn controls_before_correction(marks: [Mark]) -> Int {
 
   last = marks.last() else return 0
   earlier = marks[..marks.size - 1]
-  if last == :change and has_uncorrected_failure(earlier) { return control_count(earlier) }
+  if is_change(last) and has_uncorrected_failure(earlier) { return control_count(earlier) }
   controls_before_correction(earlier)
 }
 
@@ -174,7 +210,7 @@ pub fn Timeline.record(edit self, mark: Mark) {
   claim every waiting in old @settled.size..old @marks.size {
     @standing(waiting) == match mark {
       :control(_, :rejected) => :rerun(:control_failed)
-      :change => :rerun(:setup_changed)
+      :recalibration | :lot_change(_) => :rerun(:setup_changed)
       else => if is_confirmed(@marks, @checks.size, waiting) { :released } else { :waiting }
     }
   }
@@ -186,7 +222,7 @@ pub fn Timeline.record(edit self, mark: Mark) {
 
   match mark {
     :sample => {}
-    :change => {
+    :recalibration | :lot_change(_) => {
       @settled.grow_to(position + 1, :rerun(:setup_changed))
       @checks = List.filled(@checks.size, Check.unchecked)
       @needs_correction = false

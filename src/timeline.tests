@@ -4,7 +4,7 @@ table mark_for(letter: u8) -> Mark {
   'h'  => :control(1, :accepted)
   'w'  => :control(0, :warned)
   'X'  => :control(0, :rejected)
-  '|'  => :change
+  '|'  => :recalibration
   else => :sample
 }
 
