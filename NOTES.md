@@ -10,14 +10,10 @@
    that the pattern's controls released, which would take released results back.
 3. **What corrects a failure?** The spec names recalibrations and lot changes, so either does, and
    nothing else. A lab that blames a bad control vial still has to do one of them.
-4. **Should any other lot correct a failure?** Here it does, even the first that the log names, or
-   one that failed before. So a failure and then `lot A`, or `lot A`, a failure, `lot B` and `lot A`,
-   let good repeats restart an assay on the very lot and calibration that failed. The alternative is
-   to require a recalibration in those two cases, even of a lab whose first named lot really is new.
-5. **Is a result that was measured under a warning good?** Here it's released by the next accepted
+4. **Is a result that was measured under a warning good?** Here it's released by the next accepted
    controls, though the control just before it wasn't accepted: an earlier one counts. The
    alternative is to rerun it.
-6. **Should a repeat take a warned control out of a pattern?** Low at +2.5 SD and then high at
+5. **Should a repeat take a warned control out of a pattern?** Low at +2.5 SD and then high at
    -2.5 SD fails `R-4s`. With a good repeat of low between them, both are only warnings, and a good
    repeat of high releases the results. `2-2s` is the same. The alternative is to compare all the
    controls of a run, and for that the log would have to say where each run starts.
@@ -32,6 +28,10 @@
 4. Every sample is in exactly one list: released, waiting or to be rerun.
 5. A released result is never changed or taken back.
 6. What happens to one assay never affects another.
+7. Once a control has failed on a lot, no result measured later on that lot is released unless the
+   assay was recalibrated between the failure and the measurement. That includes a failure from
+   before the first lot was named.
+8. Following the next steps, with good controls, releases every sample.
 
 ## Other rules
 - A control exactly on a limit is within it. One exactly on the mean ends a run on one side, and two
@@ -39,11 +39,11 @@
 - A round, for `R-4s`, is the last controls measured: as many as there are levels, and at least two.
   Samples between them don't end it.
 - The rules look back through routine recalibrations and lot changes. They start afresh only at the
-  one that corrects a failure.
+  first correction after a failed control. So going to a failed lot and away again, with no control
+  failing, wipes out no pattern.
 - Controls are judged while an assay is stopped too, and a failure after a correction needs another.
 - A level's mean and SD hold for the whole log, whatever the reagent lot.
-- Naming the lot that's in use is refused, in upper or lower case.
-- An assay's first `lot` line always counts as a change.
+- Lots are told apart without regard to case, so A and a are one. Naming the lot in use is refused.
 - Measuring a waiting or released sample again is refused, so a replicate needs a name of its own.
 - Other names are compared exactly, so S1 and s1 are two samples. A sample's name belongs to its
   assay, so S1 can be released for glucose and waiting for protein.

@@ -43,16 +43,22 @@ starts a comment.
     control glucose high 14.8
     sample glucose S1 5.4
 
-Name each assay's lot at the start. Its first `lot` line counts as a change of lot wherever it comes,
-so a late one sends waiting results for a rerun, or passes for the correction of a failure.
+Name each assay's lot at the start, since a log can't show whether its first named lot is new. A late
+first `lot` line sends waiting results for a rerun, like any other. And an uncorrected failure before
+it counts against the lot that it names, so if you really did change lots, log the old lot and then
+the new one.
 
 ## How it decides
 A control is *accepted* if it breaks no rule at all. An assay is:
 - **stopped** at first, and after a failed control, a recalibration or a lot change, until every
-  level has been accepted again. After a failure, controls only count once the assay has been
-  recalibrated or its lot has been changed.
+  level has been accepted again. On a failed lot, controls are judged but don't count.
 - **warned** if it isn't stopped, but some level's latest control broke a warning rule.
 - **trusted** otherwise.
+
+A failed control counts against the lot in use, in its own assay. That lot stays *failed* until the
+assay is recalibrated, on whichever lot, which clears all of its failed lots. So the only
+*corrections* are a recalibration, and a change to a lot that hasn't failed, whether it's new or was
+used before. A change to a failed lot is recorded, and the assay then needs a correction again.
 
 A sample is:
 - **released** once every level has been measured after it, with the latest of each accepted.
@@ -85,14 +91,16 @@ Proved, for every plan, with any number of levels, and every order of events:
 - A released result has an accepted control of every level before it and after it, with no failed
   control, lot change or recalibration in between. It's never changed or taken back.
 - Each kind of rule is broken exactly when the table above says, whatever its numbers. The rules look
-  back over every control since a failure was last corrected, and no others.
+  back over every control since the latest correction of a newly failed control, and no others.
 - A control is accepted exactly when it breaks no rule, and fails exactly when it breaks a rejection
   rule, which stops the assay. So under `2-2s` or `10x`, the second high control in a row or the
   tenth on one side is never accepted.
 - No control is ever struck from the record or judged again. After a failure, no number of repeats
   restarts the assay, and a suspect sample stays suspect until it's measured again.
-- The lot in use is the last one named. A failure is only corrected by a recalibration, or by naming
-  a lot that isn't the last one named. That may be the first in the log, or one that failed earlier.
+- Once a control has failed on a lot, no result measured later on that lot is released unless the
+  assay was recalibrated in between. That includes a failure from before the first lot was named.
+- The lot in use is the last one named. An assay needs a correction exactly when that lot has failed
+  since the last recalibration.
 - An assay's status and each sample's standing are just as "How it decides" says. So nothing is
   stopped, held back or sent for a rerun without cause.
 - Every sample is in exactly one list, once. Samples are told apart by their exact names.

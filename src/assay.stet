@@ -44,11 +44,12 @@ pub type Assay {
   internal readonly chart: Chart,
 }
   claim @timeline.checks.size == @plan.levels.size and @chart.by_level.size == @plan.levels.size
+  claim @timeline.lot == @lot.map(lot => unicode.name_key(lot))
   claim every _, measurement in @measurements {
     @timeline.marks.get(measurement.position) == :sample
   }
 
-  // The rules look back over every control since a failure was last corrected, and no others.
+  // The rules look back over every control since a new failure was last corrected, and no others.
   claim @controls.size == timeline.control_count(@timeline.marks)
   claim is_chart_of(@chart, since_correction(@controls, @timeline.marks), @plan.levels)
 
@@ -192,7 +193,7 @@ pub fn Assay.record(edit self, event: Event) fails Refusal {
     }
   }
 
-  // Nothing but a recalibration or a new lot corrects a failure.
+  // Nothing but a recalibration or a lot change corrects a failure.
   claim if old @timeline.needs_correction and event is :control(_, _) | :sample(_, _) {
     @timeline.needs_correction and @status() == :stopped
   }
@@ -200,10 +201,10 @@ pub fn Assay.record(edit self, event: Event) fails Refusal {
   // The lot in use is the last one that was named.
   claim @lot == if succeeds and event is :lot_change(lot) { lot } else { old @lot }
 
-  // A failure is never corrected while the calibration and the lot on record both stay as they
-  // were. The first lot to be named counts as a change (NOTES.md, question 4).
+  // A failure is never corrected while the calibration and the lot both stay as they were, and
+  // naming the first lot doesn't show that it has changed.
   claim if old @timeline.needs_correction and not @timeline.needs_correction {
-    event == :recalibration or @lot != old @lot
+    event == :recalibration or (old @lot is not none and @lot != old @lot)
   }
 
   // No sample is lost. A released one never changes, and a suspect one only by being rerun.
@@ -244,10 +245,9 @@ pub fn Assay.record(edit self, event: Event) fails Refusal {
         fail :same_lot(in_use)
       }
 
-      @lot = lot
-      @change_setup(:lot_change(unicode.name_key(lot)))
+      @change_setup(new_lot: lot)
     }
-    :recalibration => @change_setup(:recalibration)
+    :recalibration => @change_setup(new_lot: none)
   }
 }
 
@@ -317,11 +317,17 @@ fn Assay.measure_sample(edit self, name: Str, value: Str) fails Refusal {
   @timeline.record(:sample)
 }
 
-fn Assay.change_setup(edit self, change: Mark) {
-  require change is :recalibration | :lot_change(_)
+// A change with no new lot is a recalibration.
+fn Assay.change_setup(edit self, new_lot: Text?) {
+  had_new_failure = @timeline.has_new_failure
+  if new_lot is some(lot) {
+    @lot = lot
+    @timeline.record(:lot_change(unicode.name_key(lot)))
+  } else {
+    @timeline.record(:recalibration)
+  }
 
-  // Only a correction starts a new chart. If every change did, a lab that recalibrates each morning
-  // would never see a long run on one side.
-  if @timeline.needs_correction { @chart = Chart.new(@plan.levels.size) }
-  @timeline.record(change)
+  // Only the first correction after a failed control starts a new chart. If every change did, a lab
+  // that recalibrates each morning would never see a long run on one side.
+  if had_new_failure and not @timeline.has_new_failure { @chart = Chart.new(@plan.levels.size) }
 }

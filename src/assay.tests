@@ -18,7 +18,7 @@ test "two high controls in a row fail, across levels or within one" {
 }
 
 test "a failure stays on record after repeats and a correction" {
-  var assay = replay([low(), high(), low(9), low(), high()])
+  var assay = replay([:lot_change("A"), low(), high(), low(9), low(), high()])
   expect assay.status() == :stopped
 
   correction = each(Event.recalibration, Event.lot_change("B"))
@@ -34,8 +34,8 @@ test "a run on one side carries on through a routine recalibration or lot change
 
 test "readings from before a correction aren't held against the assay" {
   correction = each(Event.recalibration, Event.lot_change("B"))
-  expect broken_by_last([low(9), correction, low(5.5)]) == ["1-2s"]
-  expect broken_by_last([low(9), correction, low(5.5), :recalibration, low(5.5)])
+  expect broken_by_last([:lot_change("A"), low(9), correction, low(5.5)]) == ["1-2s"]
+  expect broken_by_last([:lot_change("A"), low(9), correction, low(5.5), :recalibration, low(5.5)])
     == ["1-2s", "2-2s"]
 }
 

@@ -37,11 +37,35 @@ fn since_last(history: [Entry], is_wanted: fn(Entry) -> Bool) -> [Entry] {
   history[(history.find_last_where(is_wanted) else -1) + 1..]
 }
 
-fn since_correction(history: [Entry]) -> [Entry] {
+// The lot that was in use at this position. Before any is named, it's the first that is.
+fn lot_at(history: [Entry], position: Int) -> Text? {
+  if lot_in_use(history[..position]) is some(lot) { return lot.upper_ascii() }
+
+  for entry in history {
+    if entry is :change(some(lot)) { return lot.upper_ascii() }
+  }
+
+  none
+}
+
+fn is_on_failed_lot(history: [Entry]) -> Bool {
   for at, entry in reverse history {
-    if entry is :change(_)
-        and since_last(history[..at], past => past is :change(_)).any(is_failure) {
-      return history[at + 1..]
+    if entry is :change(none) { return false }
+    if is_failure(entry) and lot_at(history, at) == lot_at(history, history.size) { return true }
+  }
+
+  false
+}
+
+// What has happened since the rules last started afresh, at the first correction after a failure.
+fn since_correction(history: [Entry]) -> [Entry] {
+  for failure, entry in reverse history {
+    if not is_failure(entry) { continue }
+
+    for at in failure..history.size {
+      if history[at] is :change(_) and not is_on_failed_lot(history[..at + 1]) {
+        return history[at + 1..]
+      }
     }
   }
 
@@ -84,7 +108,7 @@ fn broken_by(history: [Entry], levels: Int, level: Int, halves: Int) -> List<Tex
 fn numbers_below(count: Int) -> List<Int> { List.filled_by(count, number => number) }
 
 fn status(history: [Entry], levels: Int) -> Text {
-  if since_last(history, entry => entry is :change(_)).any(is_failure) { return "stopped" }
+  if is_on_failed_lot(history) { return "stopped" }
 
   run = since_last(history, is_break)
   if not numbers_below(levels).all(level => run.any(entry => is_accepted(entry, level))) {
@@ -132,7 +156,9 @@ fn lot_in_use(history: [Entry]) -> Text? {
 
 // Says why the entry has to be refused, if it does.
 fn refusal(history: [Entry], levels: Int, entry: Entry) -> Text? {
-  if entry is :change(some(lot)) and lot_in_use(history) == lot { return "same lot" }
+  if entry is :change(some(lot)) and lot_in_use(history)?.upper_ascii() == lot.upper_ascii() {
+    return "same lot"
+  }
 
   :sample(_) = entry else return none
   list = list_of(history, levels, try history.find_last_where(past => past == entry))
@@ -141,9 +167,9 @@ fn refusal(history: [Entry], levels: Int, entry: Entry) -> Text? {
 
 // Most controls are good and most failures are soon corrected, or little would ever be released.
 fn next_entry(edit rng: random.Rng, history: [Entry], levels: Int) -> Entry {
-  has_failed = since_last(history, entry => entry is :change(_)).any(is_failure)
-  if rng.below(if has_failed { 5 } else { 25 }) == 0 {
-    return :change(if rng.below(2) == 0 { none } else { "L{rng.below(3)}" })
+  if rng.below(if is_on_failed_lot(history) { 4 } else { 20 }) == 0 {
+    letter = if rng.below(2) == 0 { "L" } else { "l" }
+    return :change(if rng.below(3) == 0 { none } else { "{letter}{rng.below(3)}" })
   }
 
   // This name may be that of a sample in any list.

@@ -3,7 +3,7 @@ import ./assay { Assay }
 import ./timeline { Check }
 
 pub type Step =
-  | correct  // Recalibrate, or change the reagent lot.
+  | correct  // Recalibrate, or change to a reagent lot that hasn't failed.
   | pass_control(level: Text)
   | rerun(samples: List<Text>)
 

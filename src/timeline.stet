@@ -21,7 +21,16 @@ pub type Check = unchecked | warned | accepted(position: Size)
 pub type Timeline {
   pub readonly marks: List<Mark> = [],
   pub readonly checks: List<Check>,
+  pub readonly lot: Text? = none,
+
+  // The lot in use has failed since the last recalibration.
   pub readonly needs_correction: Bool = false,
+
+  // The lots that have failed since then. The one in use is only added when the lot changes.
+  failed_lots: Set<Text> = Set(),
+
+  // A control has failed since the last correction. Going back to a failed lot doesn't set this.
+  pub readonly has_new_failure: Bool = false,
 
   // The standing of a sample at each position, as far as it's known. Results are always settled
   // oldest first, so this only grows, and those past its end are waiting.
@@ -43,8 +52,14 @@ pub type Timeline {
     if standing == :released { not follows_failure_on_its_lot(@marks, position) }
   }
 
-  // A failure stands, and leaves every level unchecked, until there's a change after it.
-  claim @needs_correction == has_uncorrected_failure(@marks)
+  // A failure stands against its lot until a recalibration. While that lot is in use, every level
+  // stays unchecked.
+  claim @lot == last_lot(@marks)
+  claim @needs_correction == is_on_failed_lot(@marks)
+  claim every key: Text {
+    has_failed(@marks, key) == (@failed_lots.has(key) or (@needs_correction and @lot == key))
+  }
+  claim @has_new_failure == has_uncorrected_failure(@marks)
   claim if @needs_correction {
     every check in @checks { check == :unchecked }
   }
@@ -55,6 +70,9 @@ pub type Timeline {
   claim every position in @settled.size..@marks.size {
     not interrupts(@marks[position])
       and every level in 0..@checks.size { is_accepted_before(@marks, level, position) }
+  }
+  claim every position in @settled.size..@marks.size {
+    not follows_failure_on_its_lot(@marks, position)
   }
 
   // The checks agree with what happened.
@@ -100,6 +118,17 @@ spec fn lot_at(marks: [Mark], position: Int) -> Text? {
   last_lot(marks[..position.clamp(0, marks.size)]) else first_lot(marks)
 }
 
+// A control has failed on this lot since the last recalibration.
+pub spec fn has_failed(marks: [Mark], lot: Text?) -> Bool {
+  any failure in 0..marks.size {
+    marks[failure] is :control(_, :rejected)
+      and lot_at(marks, failure) == lot
+      and every later in failure..marks.size { marks[later] != :recalibration }
+  }
+}
+
+spec fn is_on_failed_lot(marks: [Mark]) -> Bool { has_failed(marks, last_lot(marks)) }
+
 // A control failed earlier on the same lot, and the assay wasn't recalibrated in between.
 pub spec fn follows_failure_on_its_lot(marks: [Mark], position: Int) -> Bool {
   position <= marks.size and any failure in 0..position {
@@ -143,30 +172,40 @@ spec fn is_confirmed(marks: [Mark], level_count: Int, position: Int) -> Bool {
 // An assay's status, worked out from its history alone.
 pub spec fn status_after(marks: [Mark], level_count: Int) -> Status {
   has_passed = every level in 0..level_count { is_accepted_before(marks, level, marks.size) }
-  if has_uncorrected_failure(marks) or not has_passed { return :stopped }
+  if is_on_failed_lot(marks) or not has_passed { return :stopped }
 
   is_clean = every level in 0..level_count { latest_if_accepted(marks, level) is not none }
   if is_clean { :trusted } else { :warned }
 }
 
+// The last mark is a recalibration, or a change to a lot that hasn't failed.
+spec fn ends_in_correction(marks: [Mark]) -> Bool {
+  match marks.last() {
+    some(:recalibration) => true
+    some(:lot_change(lot)) => not has_failed(marks, lot)
+    else => false
+  }
+}
+
 spec fn has_uncorrected_failure(marks: [Mark]) -> Bool {
   last = marks.last() else return false
-  match last {
-    :control(_, :rejected) => true
-    :recalibration | :lot_change(_) => false
-    else => has_uncorrected_failure(marks[..marks.size - 1])
-  }
+  if last is :control(_, :rejected) { return true }
+  not ends_in_correction(marks) and has_uncorrected_failure(marks[..marks.size - 1])
 }
 
 pub spec fn control_count(marks: [Mark]) -> Int { marks.count(mark => mark is :control(_, _)) }
 
-// The number of controls that came before the latest change to correct a failure, or 0 if none has.
+// The number of controls before the latest change to correct a new failure, or 0 if none has.
 pub spec fn controls_before_correction(marks: [Mark]) -> Int {
   claim 0 <= result <= control_count(marks)
 
-  last = marks.last() else return 0
+  if marks.is_empty() { return 0 }
+
   earlier = marks[..marks.size - 1]
-  if is_change(last) and has_uncorrected_failure(earlier) { return control_count(earlier) }
+  if ends_in_correction(marks) and has_uncorrected_failure(earlier) {
+    return control_count(earlier)
+  }
+
   controls_before_correction(earlier)
 }
 
@@ -215,6 +254,9 @@ pub fn Timeline.record(edit self, mark: Mark) {
     }
   }
 
+  proof earlier_failures_stay(@marks, mark)
+  proof failed_lots_after(@marks, mark)
+
   position = @marks.size
   if @status() == :stopped {
     @settled.grow_to(position + 1, :rerun(:measured_while_stopped))
@@ -225,12 +267,23 @@ pub fn Timeline.record(edit self, mark: Mark) {
     :recalibration | :lot_change(_) => {
       @settled.grow_to(position + 1, :rerun(:setup_changed))
       @checks = List.filled(@checks.size, Check.unchecked)
-      @needs_correction = false
+      if mark is :lot_change(lot) {
+        // The first lot to be named may be the one that was in use all along.
+        if @needs_correction { @failed_lots.add(@lot else lot) }
+        @lot = lot
+        @needs_correction = @failed_lots.has(lot)
+      } else {
+        @failed_lots = Set()
+        @needs_correction = false
+      }
+
+      if not @needs_correction { @has_new_failure = false }
     }
     :control(_, :rejected) => {
       @settled.grow_to(position + 1, :rerun(:control_failed))
       @checks = List.filled(@checks.size, Check.unchecked)
       @needs_correction = true
+      @has_new_failure = true
     }
     :control(level, :warned) => if @checks[level] != :unchecked { @checks[level] = :warned }
     :control(level, :accepted) => if not @needs_correction {
@@ -257,4 +310,43 @@ fn confirmed_until(checks: [Check]) -> Size {
   }
 
   oldest
+}
+
+// A new mark changes no earlier position's lot, except by naming the first.
+proof fn lots_stay(marks: [Mark], mark: Mark) {
+  claim (last_lot(marks) is none) == (first_lot(marks) is none)
+  claim every position in 0..=marks.size {
+    if first_lot(marks) is none {
+      lot_at(marks, position) is none
+        and lot_at(marks + [mark], position) == last_lot(marks + [mark])
+    } else {
+      lot_at(marks, position) is not none
+        and lot_at(marks + [mark], position) == lot_at(marks, position)
+    }
+  }
+
+  if marks.last() is some(last) { lots_stay(marks[..marks.size - 1], last) }
+}
+
+proof fn earlier_failures_stay(marks: [Mark], mark: Mark) {
+  claim follows_failure_on_its_lot(marks, marks.size) == is_on_failed_lot(marks)
+  claim every position in 0..=marks.size {
+    follows_failure_on_its_lot(marks + [mark], position)
+      == follows_failure_on_its_lot(marks, position)
+  }
+
+  lots_stay(marks, mark)
+}
+
+proof fn failed_lots_after(marks: [Mark], mark: Mark) {
+  claim every lot: Text? {
+    has_failed(marks + [mark], lot) == match mark {
+      :recalibration => false
+      :control(_, :rejected) => has_failed(marks, lot) or lot == last_lot(marks)
+      :lot_change(named) if last_lot(marks) is none => is_on_failed_lot(marks) and lot == named
+      else => has_failed(marks, lot)
+    }
+  }
+
+  lots_stay(marks, mark)
 }
