@@ -55,3 +55,80 @@ test "a result is released just when its lot hasn't failed since the last recali
       == not failed.has(lot.lower_ascii())
   }
 }
+
+fn standing_of(glucose: Assay, name: Str) -> Standing? { glucose.sample(name)?.standing }
+
+fn needs_correction(glucose: Assay) -> Bool {
+  glucose.status() == :stopped and next_steps(glucose).first() == :correct
+}
+
+// Each control's verdict, and the rules that it broke.
+fn judgments(glucose: Assay) -> List<Text> {
+  glucose.controls.map(control => {
+    broken = control.judgment.broken.map(rule => " {rule.name}")
+    "{control.judgment.verdict.name}{broken.join("")}"
+  })
+}
+
+test "a failure before any lot is named is corrected by naming the old lot and then a new one" {
+  expect needs_correction(after("good, fail"))
+
+  story = "good, fail, lot A, lot B, good, S1, good"
+  changed = after(story)
+  expect changed.status() == :trusted and changed.lot == "B"
+  expect standing_of(changed, "S1") == :released
+
+  returned = after("{story}, lot a, good")
+  expect needs_correction(returned) and standing_of(returned, "S1") == :released
+}
+
+test "a failure that was corrected doesn't count against the first lot" {
+  expect standing_of(after("fail, recalibrate, lot A, good, S1, good"), "S1") == :released
+}
+
+test "a lot that was used before, and never failed, corrects a failure" {
+  glucose = after("lot A, good, lot B, fail, lot A, good, S1, good")
+  expect glucose.status() == :trusted and glucose.lot == "A"
+  expect standing_of(glucose, "S1") == :released
+}
+
+test "a failed lot stops an assay that was trusted meanwhile, until it's recalibrated" {
+  story = "lot A, fail, lot B, good, S1, good, S2, lot A, good, S3"
+  returned = after(story)
+  expect needs_correction(returned)
+  expect ["S1", "S2", "S3"].map(name => standing_of(returned, name))
+    == [:released, :rerun(:setup_changed), :rerun(:measured_while_stopped)]
+
+  resumed = after("{story}, recalibrate, good, S2, S3, good")
+  expect resumed.status() == :trusted and resumed.lot == "A"
+  expect resumed.lists().released.map(sample => sample.name) == ["S1", "S2", "S3"]
+  expect judgments(resumed)[0] == "rejected 1-2s 1-3s"
+}
+
+test "one failed lot doesn't correct another" {
+  story = "lot A, fail, lot B, fail, lot A, good"
+  expect needs_correction(after(story))
+  expect judgments(after(story))[..2] == ["rejected 1-2s 1-3s", "rejected 1-2s 1-3s"]
+  expect after("{story}, lot C, good").status() == :trusted
+}
+
+test "a recalibration on another lot clears a failed one" {
+  glucose = after("lot A, fail, lot B, recalibrate, lot A, good")
+  expect glucose.status() == :trusted and glucose.lot == "A" and next_steps(glucose).is_empty()
+}
+
+test "going to a failed lot and away again wipes out no pattern" {
+  glucose = after("lot A, fail, lot B, warn, lot A, {each("lot B", "recalibrate, lot B")}, warn")
+  expect glucose.status() == :stopped and glucose.lot == "B"
+  expect judgments(glucose)[1..] == ["warned 1-2s", "rejected 1-2s 2-2s"]
+}
+
+test "a change to a failed lot doesn't start the rules afresh, but the next correction does" {
+  story = each("fail, lot A", "lot A, fail, lot B, fail, lot A")
+  expect judgments(after("{story}, warn")).last() == "rejected 1-2s 2-2s"
+  expect judgments(after("{story}, {each("lot C", "recalibrate")}, warn")).last() == "warned 1-2s"
+}
+
+test "any lot line sends waiting results for a rerun, even the first" {
+  expect standing_of(after("good, S1, lot A"), "S1") == :rerun(:setup_changed)
+}

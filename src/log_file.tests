@@ -39,6 +39,21 @@ test "interleaved assays keep their own controls, lots and samples" {
   expect not assays["b"].timeline.needs_correction
 }
 
+test "a lot fails, and is cleared, in its own assay alone" {
+  assays = replayed("""
+    lot a A
+    control a mid 99
+    lot a B
+    lot b A
+    recalibrate b
+    lot a A
+    control a mid 10
+    """).assays
+  expect assays["a"].status() == :stopped
+  expect replayed("lot a A\ncontrol a mid 99\nlot b A\ncontrol b mid 50").assays["b"].status()
+    == :trusted
+}
+
 test "a lab can't have two assays of one name" {
   plans = plan_file.parse(two_assays)
   expect Lab.new(plans + plans) fails RepeatedAssay { name: "a" }

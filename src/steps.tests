@@ -64,8 +64,16 @@ test "a rerun needs every level on both sides of it" {
 
 type LevelCount = Int where 1 <= it <= 4
 
-// A number picks a level.
-type Action = good_round | good(u8) | warning(u8) | failure(u8) | measure | recalibrate | new_lot
+// A number picks a level, or one of three lots that may be used again.
+type Action =
+  | good_round
+  | good(u8)
+  | warning(u8)
+  | failure(u8)
+  | measure
+  | recalibrate
+  | new_lot
+  | lot(u8)
 
 fn events_for(action: Action, name: Str, count: LevelCount) -> List<Event> {
   match action {
@@ -76,14 +84,19 @@ fn events_for(action: Action, name: Str, count: LevelCount) -> List<Event> {
     :measure => [sample(name)]
     :recalibrate => [:recalibration]
     :new_lot => [:lot_change(name)]
+    :lot(number) => [:lot_change("L{number % 3}")]
   }
 }
 
-fn followed(start: Assay, steps: [Step]) -> Assay {
+fn followed(start: Assay, steps: [Step], by_recalibrating: Bool) -> Assay {
   var subject = start
   for step in steps {
     match step {
-      :correct => subject.record(:recalibration)
+      :correct if by_recalibrating => subject.record(:recalibration)
+      :correct => {
+        if subject.lot is none { subject.record(:lot_change("in use")) }
+        subject.record(:lot_change("unused"))
+      }
       :pass_control(level) => subject.record(:control(level, 0))
       :rerun(names) => for name in names { subject.record(sample(name)) }
     }
@@ -98,10 +111,12 @@ test "from anywhere, following the steps releases every sample" (
 ) {
   var start = with_levels(count, [])
   for index, action in actions {
-    for event in events_for(action, "{index}", count) { start.record(event) }
+    for event in events_for(action, "{index}", count) {
+      start.record(event) catch :same_lot(_) {}
+    }
   }
 
-  end = followed(start, next_steps(start))
+  end = followed(start, next_steps(start), by_recalibrating: each(true, false))
   expect end.status() == :trusted
   expect end.lists().released.size == actions.count(action => action == :measure)
   expect next_steps(end).is_empty()
