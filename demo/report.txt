@@ -10,7 +10,7 @@ glucose (lot G-101): stopped
   Warnings
     control 5  low  5.5  +2.50 SD  broke 1-2s
   Next steps
-    1. Recalibrate, or change the reagent lot. Repeating the control isn't enough.
+    1. Recalibrate, or change to a reagent lot that hasn't failed. Repeating the control isn't enough.
     2. Pass the low control with no warning.
     3. Pass the high control with no warning.
     4. Rerun S3, S4.

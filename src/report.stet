@@ -19,7 +19,7 @@ fn render_assay(subject: Assay) -> Text {
     + section("To be rerun", lists.rerun.map(sample_row))
     + section("Failed controls", control_rows(subject, :rejected))
     + section("Warnings", control_rows(subject, :warned))
-    + section("Next steps", step_rows(next_steps(subject)))
+    + section("Next steps", step_rows(next_steps(subject), subject.lot))
 }
 
 // A section with no rows is left out.
@@ -76,15 +76,18 @@ fn distance_text(reading: Reading) -> Text {
   "{sign}{hundredths / 100}.{Int(hundredths % 100).zero_pad(2)} SD"
 }
 
-fn step_rows(pending: [Step]) -> List<List<Text>> {
+fn step_rows(pending: [Step], lot: Text?) -> List<List<Text>> {
   var rows = List<List<Text>>()
-  for index, step in pending { rows.push(["{index + 1}. {instruction(step)}"]) }
+  for index, step in pending { rows.push(["{index + 1}. {instruction(step, lot)}"]) }
   rows
 }
 
-fn instruction(step: Step) -> Text {
+fn instruction(step: Step, lot: Text?) -> Text {
   match step {
-    :correct => "Recalibrate, or change the reagent lot. Repeating the control isn't enough."
+    :correct if lot is none =>
+      "Recalibrate, or name the lot in use and then change it. Repeating the control isn't enough."
+    :correct => "Recalibrate, or change to a reagent lot that hasn't failed. "
+      + "Repeating the control isn't enough."
     :pass_control(level) => "Pass the {level} control with no warning."
     :rerun(samples) => "Rerun {samples.join(", ")}."
   }

@@ -38,7 +38,7 @@ test "every step is printed, with every sample that's to be rerun" {
 
   round = levels.map(name => "Pass the {name} control with no warning.")
   var expected: List<Text> = [
-    "Recalibrate, or change the reagent lot. Repeating the control isn't enough.",
+    "Recalibrate, or name the lot in use and then change it. Repeating the control isn't enough.",
   ]
   expected += round + ["Rerun {samples.join(", ")}."] + round
 

@@ -3,7 +3,9 @@ import ./assay { Assay }
 import ./timeline { Check }
 
 pub type Step =
-  | correct  // Recalibrate, or change to a reagent lot that hasn't failed.
+  // Recalibrate, or change to a reagent lot that hasn't failed. If the assay has no lot named yet,
+  // the one in use has to be named before it can be changed.
+  | correct
   | pass_control(level: Text)
   | rerun(samples: List<Text>)
 

@@ -1,5 +1,6 @@
 // These tests run the real main on a simulated machine.
 import server/scenarios { CommandResult, run_command }
+import ../helpers { story_log, story_plan }
 
 const demo_plan: Str = embed "../../demo/plan.txt"
 const demo_log: Str = embed "../../demo/log.txt"
@@ -23,6 +24,41 @@ test "a result left waiting at a lot change is to be rerun" with scenarios {
         To be rerun
           S1  0.64  the lot or calibration changed while it was waiting
       """)
+  })
+}
+
+fn with_story_plan(scene: fn()) {
+  scenarios.run(main, autostart: false, files: [("plan", story_plan)], scene)
+}
+
+test "an assay that's still on the lot that failed is told to leave it" with scenarios {
+  story =
+    each("lot A, good, fail, lot B, lot A, good, S1, good", "good, fail, lot A, good, S1, good")
+  report = """
+    glucose (lot A): stopped
+      To be rerun
+        S1  5.4  measured while the assay was stopped
+      Failed controls
+        control 3  low  5.8  +4.00 SD  broke 1-2s, 1-3s
+      Next steps
+        1. Recalibrate, or change to a reagent lot that hasn't failed. Repeating the control isn't enough.
+        2. Pass the low control with no warning.
+        3. Pass the high control with no warning.
+        4. Rerun S1.
+        5. Pass the low control with no warning.
+        6. Pass the high control with no warning.
+
+    """
+  with_story_plan(() => {
+    expect run_command("plan", input: story_log(story)) == CommandResult { stdout: report }
+  })
+}
+
+test "an assay with no lot is told to name the one in use first" with scenarios {
+  with_story_plan(() => {
+    expect run_command("plan", input: story_log("good, fail")).stdout.contains(
+      "1. Recalibrate, or name the lot in use and then change it. Repeating the control isn't enough.\n"
+    )
   })
 }
 
