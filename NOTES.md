@@ -1,22 +1,7 @@
 # Notes
 
 ## Open questions
-1. **Is a control that only draws a warning "accepted"?** Here it isn't: it stops nothing and
-   releases nothing, and results wait until that level passes cleanly. Many labs release on a
-   warning, but then the first of two high controls in a row would release results.
-2. **Should a pattern recall results?** When the tenth control on one side fails, the nine before it
-   were accepted at the time, and what they released stays released. So does what the first of two
-   high controls released, if the plan has no `warn 1-2s`. The alternative is to rerun everything
-   that the pattern's controls released, which would take released results back.
-3. **What corrects a failure?** The spec names recalibrations and lot changes, so either does, and
-   nothing else. A lab that blames a bad control vial still has to do one of them.
-4. **Is a result that was measured under a warning good?** Here it's released by the next accepted
-   controls, though the control just before it wasn't accepted: an earlier one counts. The
-   alternative is to rerun it.
-5. **Should a repeat take a warned control out of a pattern?** Low at +2.5 SD and then high at
-   -2.5 SD fails `R-4s`. With a good repeat of low between them, both are only warnings, and a good
-   repeat of high releases the results. `2-2s` is the same. The alternative is to compare all the
-   controls of a run, and for that the log would have to say where each run starts.
+None.
 
 ## Rules that must always hold
 1. A result is released only when an accepted control of every level comes before it and after it,
@@ -26,7 +11,7 @@
 3. Repeating a failed control never erases the failure. It stays on record, the assay stays stopped
    until it's corrected, and the suspect samples stay suspect until they're measured again.
 4. Every sample is in exactly one list: released, waiting or to be rerun.
-5. A released result is never changed or taken back.
+5. A released result is never changed or taken back, even if a pattern fails later.
 6. What happens to one assay never affects another.
 7. Once a control has failed on a lot, no result measured later on that lot is released unless the
    assay was recalibrated between the failure and the measurement. That includes a failure from
@@ -34,6 +19,7 @@
 8. Following the next steps, with good controls, releases every sample.
 
 ## Other rules
+- A result that's measured under a warning is released by the next accepted controls.
 - A control exactly on a limit is within it. One exactly on the mean ends a run on one side, and two
   equal values end a trend.
 - A round, for `R-4s`, is the last controls measured: as many as there are levels, and at least two.

@@ -49,7 +49,7 @@ it counts against the lot that it names, so if you really did change lots, log t
 the new one.
 
 ## How it decides
-A control is *accepted* if it breaks no rule at all. An assay is:
+A control is *accepted* if it breaks no rule at all, so one that draws a warning isn't. An assay is:
 - **stopped** at first, and after a failed control, a recalibration or a lot change, until every
   level has been accepted again. On a failed lot, controls are judged but don't count.
 - **warned** if it isn't stopped, but some level's latest control broke a warning rule.
@@ -65,6 +65,14 @@ A sample is:
 - **to be rerun** if the assay was stopped when it was measured, or stops before its release. So run
   controls *before* a routine recalibration or lot change too. Log a rerun under the same name.
 - **waiting** otherwise.
+
+A release is final, even if a pattern fails later. So without `warn 1-2s`, the first of two high
+controls can release results.
+
+Measure every level before you repeat a warned one. A repeat takes its place in a pattern like any
+other control, so a good one can hide a failure across levels. Low at +2.5 SD and then high at
+-2.5 SD breaks `R-4s`, but with a good repeat of low between them, both are only warnings. The same
+goes for `2-2s`.
 
 ## The library
 [standing.stet](standing.stet) lists what it offers. It reads no files, and you can build a plan with
@@ -90,8 +98,8 @@ fn main() {
 Proved, for every plan, with any number of levels, and every order of events:
 - A released result has an accepted control of every level before it and after it, with no failed
   control, lot change or recalibration in between. It's never changed or taken back.
-- Each kind of rule is broken exactly when the table above says, whatever its numbers. The rules look
-  back over every control since the latest correction of a newly failed control, and no others.
+- Each kind of rule is broken exactly when the table above says, whatever its numbers. The rules start
+  afresh at the first correction after a failed control, and look back over every control since.
 - A control is accepted exactly when it breaks no rule, and fails exactly when it breaks a rejection
   rule, which stops the assay. So under `2-2s` or `10x`, the second high control in a row or the
   tenth on one side is never accepted.
@@ -126,4 +134,4 @@ Only tested:
 - The error messages and exit codes, a log of half a million samples, and using the library from
   another project.
 
-[NOTES.md](NOTES.md) has the open questions and the finer rules.
+[NOTES.md](NOTES.md) has the finer rules.

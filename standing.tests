@@ -132,3 +132,8 @@ test "a change to a failed lot doesn't start the rules afresh, but the next corr
 test "any lot line sends waiting results for a rerun, even the first" {
   expect standing_of(after("good, S1, lot A"), "S1") == :rerun(:setup_changed)
 }
+
+test "a result that's measured under a warning is released by the next accepted controls" {
+  expect standing_of(after("good, warn, S1"), "S1") == :waiting
+  expect standing_of(after("good, warn, S1, good"), "S1") == :released
+}

@@ -17,6 +17,12 @@ test "two high controls in a row fail, across levels or within one" {
   expect broken_by_last([low(5.5), high(), low(5.5)]) == ["1-2s", "2-2s"]
 }
 
+test "a good repeat of a warned control takes its place in a pattern" {
+  (value, rule) = each((rules.Amount(13.75), "R-4s"), (rules.Amount(16.25), "2-2s"))
+  expect broken_by_last([low(5.5), high(value)]) == ["1-2s", rule]
+  expect broken_by_last([low(5.5), low(), high(value)]) == ["1-2s"]
+}
+
 test "a failure stays on record after repeats and a correction" {
   var assay = replay([:lot_change("A"), low(), high(), low(9), low(), high()])
   expect assay.status() == :stopped

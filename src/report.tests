@@ -30,6 +30,12 @@ test "a long word in any column costs the report little more than its own size" 
     <= report_for(plan_text, log + ending).size + 10 * long.size
 }
 
+test "with no warning rule, what the first of two high controls released stays released" {
+  log = "control a low 0\nsample a S1 7\ncontrol a low 2.5\ncontrol a low 2.5"
+  expect report_for(one_level + "reject 2-2s", log).lines()[..3]
+    == ["a: stopped", "  Released", "    S1  7"]
+}
+
 test "every step is printed, with every sample that's to be rerun" {
   levels = List.filled_by(each(1..6), number => "L{number}")
   samples = List.filled_by(each(1, 3, 200), number => "S{number}")
