@@ -36,6 +36,13 @@ cat log | "$PROGRAM" plan | cmp - report
 { code=0; "$PROGRAM" plan log || code=$?; echo "$code" > code; } | head -n 1 > /dev/null
 echo 141 | diff - code
 
+# Each of 100,000 lots fails, and the first is still failed when the lab goes back to it.
+awk 'BEGIN {
+  for (lot = 1; lot <= 100000; lot++) print "lot a L" lot "\ncontrol a low 14"
+  print "lot a L1\ncontrol a low 10\ncontrol a high 50"
+}' | "$PROGRAM" plan > report
+[ "$(head -n 1 report)" = "a (lot L1): stopped" ] || { head -n 1 report; exit 1; }
+
 if [ -w /dev/full ]; then
   code=0
   "$PROGRAM" plan < /dev/null > /dev/full 2> error || code=$?
