@@ -43,10 +43,10 @@ starts a comment.
     control glucose high 14.8
     sample glucose S1 5.4
 
-Name each assay's lot at the start, since a log can't show whether its first named lot is new. A late
-first `lot` line sends waiting results for a rerun, like any other. And an uncorrected failure before
-it counts against the lot that it names, so if you really did change lots, log the old lot and then
-the new one.
+Name each assay's lot at the start, since a log can't show whether its first named lot is new. A
+late first `lot` line sends waiting results for a rerun, like any other. And an uncorrected failure
+before it counts against the lot that it names, so if you really did change lots, log the old lot
+and then the new one.
 
 ## How it decides
 A control is *accepted* if it breaks no rule at all, so one that draws a warning isn't. An assay is:
@@ -98,8 +98,9 @@ fn main() {
 Proved, for every plan, with any number of levels, and every order of events:
 - A released result has an accepted control of every level before it and after it, with no failed
   control, lot change or recalibration in between. It's never changed or taken back.
-- Each kind of rule is broken exactly when the table above says, whatever its numbers. The rules start
-  afresh at the first correction after a failed control, and look back over every control since.
+- Each kind of rule is broken exactly when the table above says, whatever its numbers. The rules
+  start afresh only at the first correction after a failed control, and look back over every control
+  since then.
 - A control is accepted exactly when it breaks no rule, and fails exactly when it breaks a rejection
   rule, which stops the assay. So under `2-2s` or `10x`, the second high control in a row or the
   tenth on one side is never accepted.
@@ -131,7 +132,7 @@ Only tested:
 - The printed report, and the order of the samples in each list. A separate, slow model checks those,
   apart from the wording of steps and reasons, on random logs for one to four levels.
 - That following the next steps, with good controls, releases every sample, for one to four levels.
-- The error messages and exit codes, a log of half a million samples, and using the library from
-  another project.
+- The error messages and exit codes, logs of half a million samples and of 100,000 failed lots, and
+  using the library from another project.
 
 [NOTES.md](NOTES.md) has the finer rules.

@@ -21,7 +21,7 @@ pub type Check = unchecked | warned | accepted(position: Size)
 pub type Timeline {
   pub readonly marks: List<Mark> = [],
   pub readonly checks: List<Check>,
-  pub readonly lot: Text? = none,
+  pub readonly lot: Text? = none,  // The key of the last one named.
 
   // The lot in use has failed since the last recalibration.
   pub readonly needs_correction: Bool = false,
@@ -59,10 +59,11 @@ pub type Timeline {
   claim every key: Text {
     has_failed(@marks, key) == (@failed_lots.has(key) or (@needs_correction and @lot == key))
   }
-  claim @has_new_failure == has_uncorrected_failure(@marks)
   claim if @needs_correction {
     every check in @checks { check == :unchecked }
   }
+
+  claim @has_new_failure == has_uncorrected_failure(@marks)
 
   // A waiting result already has its controls before it, and nothing has interrupted it since.
   claim not @settled.has(:waiting)
@@ -119,7 +120,7 @@ spec fn lot_at(marks: [Mark], position: Int) -> Text? {
 }
 
 // A control has failed on this lot since the last recalibration.
-pub spec fn has_failed(marks: [Mark], lot: Text?) -> Bool {
+spec fn has_failed(marks: [Mark], lot: Text?) -> Bool {
   any failure in 0..marks.size {
     marks[failure] is :control(_, :rejected)
       and lot_at(marks, failure) == lot
@@ -328,6 +329,7 @@ proof fn lots_stay(marks: [Mark], mark: Mark) {
   if marks.last() is some(last) { lots_stay(marks[..marks.size - 1], last) }
 }
 
+// So a result that was clear of failures stays clear, even when the first lot is named after it.
 proof fn earlier_failures_stay(marks: [Mark], mark: Mark) {
   claim follows_failure_on_its_lot(marks, marks.size) == is_on_failed_lot(marks)
   claim every position in 0..=marks.size {
@@ -338,6 +340,7 @@ proof fn earlier_failures_stay(marks: [Mark], mark: Mark) {
   lots_stay(marks, mark)
 }
 
+// How each kind of mark changes which lots have failed.
 proof fn failed_lots_after(marks: [Mark], mark: Mark) {
   claim every lot: Text? {
     has_failed(marks + [mark], lot) == match mark {
