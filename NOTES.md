@@ -5,7 +5,7 @@ None.
 
 ## Rules that must always hold
 1. A result is released only when an accepted control of every level comes before it and after it,
-   with no failed control, lot change or recalibration in between.
+   with no failed control, lot change, recalibration or supplied target in between.
 2. A control that breaks one of the lab's rules is never accepted, and one that breaks a rejection
    rule stops the assay.
 3. Repeating a failed control never erases the failure. It stays on record, the assay stays stopped
@@ -17,18 +17,30 @@ None.
    assay was recalibrated between the failure and the measurement. That includes a failure from
    before the first lot was named.
 8. Following the next steps, with good controls, releases every sample.
+9. An adopted target comes only from trials that have an accepted control of every level before and
+   after them, with no failed control, lot change, recalibration or supplied target in between.
+10. No change of target alters an earlier verdict, takes back a release, corrects a failure or wipes
+    out a pattern.
+11. Take the trials out of a log that adopts nothing, and its report loses only the Trials section.
 
 ## Other rules
 - A result that's measured under a warning is released by the next accepted controls.
 - A control exactly on a limit is within it. One exactly on the mean ends a run on one side, and two
-  equal values end a trend.
+  equal distances end a trend. Distances are compared exactly, and not as they're printed.
 - A round, for `R-4s`, is the last controls measured: as many as there are levels, and at least two.
   Samples between them don't end it.
 - The rules look back through routine recalibrations and lot changes. They start afresh only at the
   first correction after a failed control. So going to a failed lot and away again, with no control
   failing, wipes out no pattern.
 - Controls are judged while an assay is stopped too, and a failure after a correction needs another.
-- A level's mean and SD hold for the whole log, whatever the reagent lot.
+- A level's mean and SD hold until a target is adopted or supplied for it, whatever the reagent lot.
+- A counted trial stays counted through later failures, lot changes, recalibrations and supplied
+  targets, so one adoption may pool trials from both sides of those.
+- An adopted mean and SD are each worked out exactly from the trials, and then rounded to 6 places,
+  halves away from zero. The SD divides by n − 1.
+- An adoption uses up its material's waiting and lost trials too. A supplied target uses up none.
+- Materials are told apart as lots are, within their own assay and level. The report orders and
+  spells them by their first trial that isn't used up, even if that one was lost.
 - Lots are told apart without regard to case, so A and a are one. Naming the lot in use is refused.
 - Measuring a waiting or released sample again is refused, so a replicate needs a name of its own.
 - Other names are compared exactly, so S1 and s1 are two samples. A sample's name belongs to its
@@ -36,8 +48,9 @@ None.
 - In a file, names are single words. Any kind of space ends a word, an accent is read the same
   however it was typed, and an invisible character in a word is refused.
 - A sample's value is any one word, and is printed as it was written.
-- Means, SDs and control values are exact, with up to 6 decimal places and a size of up to about
-  9 trillion. A rule's limit has up to 2 places. Anything more is refused, and never rounded.
+- Means, SDs and the values of controls and trials are read exactly, with up to 6 decimal places and
+  a size of up to about 9 trillion. A rule's limit has up to 2 places. Anything more is refused, and
+  never rounded. An adopted SD has the same limit on its size.
 - The report rounds a control's distance away from zero, lists samples in the order in which they
   were first measured, and leaves out empty sections. A section's columns aren't lined up if an
   entry is more than 80 characters wide.
