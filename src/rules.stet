@@ -110,12 +110,26 @@ fn ends_in_range(series: [Reading], width: Limit, level_count: Size) -> Bool {
   round.any(reading => reading.side_beyond(width, divisor: 2) is some(other) and other != side)
 }
 
+// The reading is fewer SDs above its own target than the other is above its own.
+spec fn Reading.is_below(self, other: Reading) -> Bool {
+  @offset(:above) * other.target.sd.units < other.offset(:above) * @target.sd.units
+}
+
+// Says whether the next reading is higher than this one, each in SDs from its own target.
+fn Reading.rises_to(self, next: Reading) -> Bool {
+  claim result == @is_below(next)
+  claim never panics
+
+  (i128(@value.units) - @target.mean.units) * next.target.sd.units
+    < (i128(next.value.units) - next.target.mean.units) * @target.sd.units
+}
+
 spec fn is_trend(series: [Reading], length: Int) -> Bool {
   first = series.size - length
   if first < 0 { return false }
 
-  rises = every at in first..series.size - 1 { series[at].value < series[at + 1].value }
-  falls = every at in first..series.size - 1 { series[at].value > series[at + 1].value }
+  rises = every at in first..series.size - 1 { series[at].is_below(series[at + 1]) }
+  falls = every at in first..series.size - 1 { series[at + 1].is_below(series[at]) }
   rises or falls
 }
 
@@ -127,8 +141,8 @@ fn ends_in_trend(series: [Reading], length: TrendLength) -> Bool {
   recent = series.last_items(length)
   var rises = true, falls = true
   for at in 1..recent.size {
-    if recent[at].value <= recent[at - 1].value { rises = false }
-    if recent[at].value >= recent[at - 1].value { falls = false }
+    if not recent[at - 1].rises_to(recent[at]) { rises = false }
+    if not recent[at].rises_to(recent[at - 1]) { falls = false }
   }
 
   rises or falls

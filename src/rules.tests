@@ -61,6 +61,30 @@ test "a tie or a turn ends a trend" {
   expect not completes(:trend(3), [0, 1, 0.5])
 }
 
+fn reading(value: Amount, mean: Amount, sd: Deviation) -> Reading {
+  Reading { value, target: Target { mean, sd } }
+}
+
+test "a trend goes by each control's distance from its own target" {
+  expect ends_in_trend([reading(5, 5, 0.2), reading(5.1, 5, 0.2), reading(3.1, 3, 0.1)], 3)
+  expect not ends_in_trend([reading(5, 5, 0.2), reading(5.1, 5, 0.2), reading(6.05, 6, 0.1)], 3)
+}
+
+test "a trend's distances are compared exactly, at any size" {
+  third = reading(1, 0, 3)
+  expect not ends_in_trend([third, reading(3_000_000_000_000, 0, 9_000_000_000_000)], 2)
+  expect third.rises_to(reading(3_000_000_000_000.000001, 0, 9_000_000_000_000))
+
+  least = Amount.units(Int.min_value())
+  most = Amount.units(Int.max_value())
+  expect reading(least, most, most).rises_to(reading(most, least, most))
+}
+
+test "under one target, a trend goes by the values" (first: Amount, next: Amount, target: Target) {
+  expect Reading { value: first, target }.rises_to(Reading { value: next, target })
+    == (first < next)
+}
+
 test "shifts are sought in both series, ranges across levels and trends within one" {
   alone = series([3])
   expect two_high.is_completed(series([3, 3]), alone, 2)
