@@ -37,6 +37,8 @@ pub type Control = assay.Control
 pub type Reading = rules.Reading
 pub type Judgment = chart.Judgment
 pub type Verdict = timeline.Verdict
+pub type TargetChange = assay.TargetChange
+pub type TargetSource = assay.TargetSource
 pub type Lists = assay.Lists
 pub type Sample = assay.Sample
 pub type Standing = timeline.Standing

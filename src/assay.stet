@@ -1,8 +1,8 @@
-// One assay's record: its controls, its reagent lot and its samples.
+// One assay's record: its controls and their targets, its reagent lot and its samples.
 import unicode
 import ./chart { Chart, Judgment }
 import ./plan { Level, Plan }
-import ./rules { Amount, Limit, Reading }
+import ./rules { Amount, Limit, Reading, Target }
 import ./timeline { Mark, Standing, Status, Timeline }
 
 // A sample's value is only passed on, so it can be any text, such as "5.40", "<0.1" or "positive".
@@ -11,6 +11,7 @@ pub type Event =
   | sample(name: Text, value: Text)
   | lot_change(lot: Text)
   | recalibration
+  | supplied_target(level: Text, target: Target)
 
 pub type Refusal = unknown_level(Text) | same_lot(Text) | already_measured(Text)
 
@@ -27,6 +28,11 @@ pub Refusal is Shown {
 
 pub data Control { level: Text, reading: Reading, judgment: Judgment }
 
+pub type TargetSource = supplied
+
+// `first_control` is the number that the assay's next control took, counting from 1.
+pub data TargetChange { first_control: Int, level: Text, target: Target, source: TargetSource }
+
 // A sample's latest measurement, and its position on the timeline.
 pub data Measurement { value: Text, position: Size }
 
@@ -36,9 +42,11 @@ pub data Sample { name: Text, value: Text, standing: Standing }
 pub data Lists { released: List<Sample>, waiting: List<Sample>, rerun: List<Sample> }
 
 pub type Assay {
-  pub readonly plan: Plan,
+  pub readonly plan: Plan,  // This keeps the targets that the assay started with.
   pub readonly lot: Text? = none,
   pub readonly controls: List<Control> = [],
+  pub readonly target_changes: List<TargetChange> = [],
+  internal readonly targets: List<Target>,  // Each level's present one, in the plan's order.
   internal readonly measurements: Map<Text, Measurement> = Map(),
   internal readonly timeline: Timeline,
   internal readonly chart: Chart,
@@ -49,9 +57,23 @@ pub type Assay {
     @timeline.marks.get(measurement.position) == :sample
   }
 
+  // A level's target is the one that it last changed to, or else the plan's.
+  claim @targets.size == @plan.levels.size and every index, level in @plan.levels {
+    @targets[index] == latest_target(@target_changes, level)
+  }
+
   // The rules look back over every control since a new failure was last corrected, and no others.
   claim @controls.size == timeline.control_count(@timeline.marks)
   claim is_chart_of(@chart, since_correction(@controls, @timeline.marks), @plan.levels)
+
+spec fn latest_target(changes: [TargetChange], level: Level) -> Target {
+  last = changes.last() else return level.target
+  if last.level == level.name {
+    last.target
+  } else {
+    latest_target(changes[..changes.size - 1], level)
+  }
+}
 
 spec fn since_correction(controls: [Control], marks: [Mark]) -> [Control] {
   controls[min(timeline.controls_before_correction(marks), controls.size)..]
@@ -74,7 +96,13 @@ pub fn Assay.new(take assay_plan: Plan) -> Assay {
   claim result.is_new(old assay_plan)
 
   level_count = assay_plan.levels.size
-  Assay { plan: assay_plan, timeline: Timeline.new(level_count), chart: Chart.new(level_count) }
+  targets = assay_plan.levels.map(level => level.target)
+  Assay {
+    plan: assay_plan,
+    targets,
+    timeline: Timeline.new(level_count),
+    chart: Chart.new(level_count),
+  }
 }
 
 // The assay has this plan, and nothing has happened to it yet.
@@ -82,6 +110,7 @@ pub spec fn Assay.is_new(self, assay_plan: Plan) -> Bool {
   identical(@plan, assay_plan)
     and @lot is none
     and @controls.is_empty()
+    and @target_changes.is_empty()
     and @measurements.is_empty()
     and @timeline.marks.is_empty()
 }
@@ -90,6 +119,23 @@ pub fn Assay.status(self) -> Status {
   claim result == timeline.status_after(@timeline.marks, @plan.levels.size)
 
   @timeline.status()
+}
+
+// Returns the target by which the level's next control will be judged, or none for an unknown
+// level.
+pub fn Assay.target(self, name: Str) -> Target? {
+  claim (result is none) == not @has_level(name)
+  claim every level in @plan.levels {
+    if level.name == name { result == latest_target(@target_changes, level) }
+  }
+
+  @targets[@level_named(name) catch _ { return none }]
+}
+
+spec fn Assay.has_level(self, name: Str) -> Bool { @plan.levels.any(level => level.name == name) }
+
+fn Assay.level_named(self, name: Str) -> Size fails Refusal {
+  @plan.levels.find_where(known => known.name == name) else fail :unknown_level(name)
 }
 
 // Returns none if the sample hasn't been measured.
@@ -170,7 +216,7 @@ pub fn Assay.record(edit self, event: Event) fails Refusal {
   claim identical(@plan, old @plan)
   claim if fails { identical(self, old self) }
   claim fails == match event {
-    :control(name, _) => not @plan.levels.any(level => level.name == name)
+    :control(name, _) | :supplied_target(name, _) => not @has_level(name)
     :sample(name, _) =>
       (old self).sample(name) is some(earlier) and earlier.standing is :released | :waiting
     :lot_change(lot) =>
@@ -194,7 +240,7 @@ pub fn Assay.record(edit self, event: Event) fails Refusal {
   }
 
   // Nothing but a recalibration or a lot change corrects a failure.
-  claim if old @timeline.needs_correction and event is :control(_, _) | :sample(_, _) {
+  claim if old @timeline.needs_correction and event is not :recalibration | :lot_change(_) {
     @timeline.needs_correction and @status() == :stopped
   }
 
@@ -229,6 +275,14 @@ pub fn Assay.record(edit self, event: Event) fails Refusal {
       or @measurements.get(name) == (old @measurements).get(name)
   }
 
+  // A change of target is listed as it happened, and nothing else alters that list.
+  claim if succeeds {
+    match event {
+      :supplied_target(level, target) => @has_changed(old @target_changes, level, target, :supplied)
+      else => @target_changes == old @target_changes
+    }
+  }
+
   // The timeline is told exactly what happened, so its claims hold of the real events.
   claim if succeeds {
     @timeline.marks.last() is some(mark)
@@ -248,7 +302,27 @@ pub fn Assay.record(edit self, event: Event) fails Refusal {
       @change_setup(new_lot: lot)
     }
     :recalibration => @change_setup(new_lot: none)
+    :supplied_target(level, target) => {
+      @change_target(@level_named(level), target, :supplied)
+      @timeline.record(:supplied_target)
+    }
   }
+}
+
+// There's been just this change of target since the earlier ones, and no control since it.
+spec fn Assay.has_changed(
+  self,
+  earlier: [TargetChange],
+  level: Str,
+  target: Target,
+  source: TargetSource,
+) -> Bool {
+  @target_changes.last() is some(change)
+    and @target_changes == earlier + [change]
+    and change.first_control == @controls.size + 1
+    and change.level == level
+    and change.target == target
+    and change.source == source
 }
 
 spec fn Assay.is_mark_of(self, event: Event, mark: Mark) -> Bool {
@@ -259,12 +333,13 @@ spec fn Assay.is_mark_of(self, event: Event, mark: Mark) -> Bool {
       and @controls.last() is some(control)
       and control.level == name
       and control.judgment.verdict == verdict
-      and control.reading == Reading { value, target: known.target }
+      and control.reading == Reading { value, target: latest_target(@target_changes, known) }
       and @chart.all_levels.last() == control.reading
       and @chart.is_right(control.judgment, level, @plan.rules)
     :sample(_, _) => mark == :sample
     :lot_change(lot) => mark is :lot_change(key) and key == unicode.name_key(lot)
     :recalibration => mark == :recalibration
+    :supplied_target(_, _) => mark == :supplied_target
   }
 }
 
@@ -294,8 +369,8 @@ fn Assay.measure_control(edit self, name: Str, value: Amount) fails Refusal {
     }
   }
 
-  level = @plan.levels.find_where(known => known.name == name) else fail :unknown_level(name)
-  reading = Reading { value, target: @plan.levels[level].target }
+  level = @level_named(name)
+  reading = Reading { value, target: @targets[level] }
   judgment = @chart.add(level, reading, @plan.rules)
   prove every rule in @plan.rules {
     if rule.pattern is :shift(shift) and shift.count == 1 and is_past(reading, shift.limit) {
@@ -330,4 +405,18 @@ fn Assay.change_setup(edit self, new_lot: Text?) {
   // Only the first correction after a failed control starts a new chart. If every change did, a lab
   // that recalibrates each morning would never see a long run on one side.
   if had_new_failure and not @timeline.has_new_failure { @chart = Chart.new(@plan.levels.size) }
+}
+
+// The chart is left alone. Each reading keeps its own target, so patterns carry on across this.
+fn Assay.change_target(edit self, level: Size, target: Target, source: TargetSource) {
+  require level < @plan.levels.size
+
+  name = @plan.levels[level].name
+  @targets[level] = target
+  @target_changes.push(TargetChange {
+    first_control: @controls.size + 1,
+    level: name,
+    target,
+    source,
+  })
 }

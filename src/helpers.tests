@@ -41,6 +41,8 @@ fn log_lines(part: Str) -> Text {
     ["warn"] => "control glucose low 5.5"
     ["recalibrate"] => "recalibrate glucose"
     ["lot", lot] => "lot glucose {lot}"
+    ["low" | "high", _] => "control glucose {part}"
+    ["target", ..] => part.replace("target ", "target glucose ")
     else => "sample glucose {part} 5.4"
   }
 }

@@ -1,6 +1,6 @@
 // What plan files and log files share: lines of words, with comments.
 import unicode
-import ./rules { Amount }
+import ./rules { Amount, Deviation, Target }
 
 // A line that says something. Lines are numbered from 1.
 pub data Line { number: Int, words: List<Str> }
@@ -15,6 +15,11 @@ pub fn Line.error(self, message: Str) -> LineError { LineError { number: @number
 pub fn Line.amount(self, word: Str) -> Amount {
   Amount.read(word)
     else fail @error("{word} isn't a number with up to 12 digits before the point and 6 after")
+}
+
+pub fn Line.target(self, mean: Str, sd: Str) -> Target {
+  deviation = Deviation.of(@amount(sd)) else fail @error("the sd must be above 0")
+  Target { mean: @amount(mean), sd: deviation }
 }
 
 // Passes on each line that has words. A word that begins with # starts a comment.

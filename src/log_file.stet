@@ -32,6 +32,10 @@ spec fn describes(words: [Str], event: Event) -> Bool {
       words is ["sample", _, named, written] and named == name and written == value
     :lot_change(lot) => words is ["lot", _, named] and named == lot
     :recalibration => words is ["recalibrate", _]
+    :supplied_target(level, target) => words is ["target", _, named, "mean", mean, "sd", sd]
+      and named == level
+      and Amount.read(mean) == target.mean
+      and Amount.read(sd) == target.sd
   }
 }
 
@@ -41,10 +45,12 @@ fn parse_event(line: Line) -> Event {
     ["sample", _, name, value] => :sample(name, value)
     ["lot", _, lot] => :lot_change(lot)
     ["recalibrate", _] => :recalibration
+    ["target", _, level, "mean", mean, "sd", sd] => :supplied_target(level, line.target(mean, sd))
     ["control", ..] => fail line.error("expected: control ASSAY LEVEL NUMBER")
     ["sample", ..] => fail line.error("expected: sample ASSAY NAME VALUE")
     ["lot", ..] => fail line.error("expected: lot ASSAY NAME")
     ["recalibrate", ..] => fail line.error("expected: recalibrate ASSAY")
-    else => fail line.error("expected control, sample, lot or recalibrate")
+    ["target", ..] => fail line.error("expected: target ASSAY LEVEL mean NUMBER sd NUMBER")
+    else => fail line.error("expected control, sample, lot, recalibrate or target")
   }
 }

@@ -64,7 +64,17 @@ test "a line of the wrong shape is reported" {
   expect problem("sample a S1 5 mg") == "line 1: expected: sample ASSAY NAME VALUE"
   expect problem("lot a #12") == "line 1: expected: lot ASSAY NAME"
   expect problem("recalibrate") == "line 1: expected: recalibrate ASSAY"
-  expect problem("contrl a mid 99") == "line 1: expected control, sample, lot or recalibrate"
+  expect problem("contrl a mid 99")
+    == "line 1: expected control, sample, lot, recalibrate or target"
+}
+
+test "a target is written as in the plan" {
+  expect problem(each("target a mid 6 1", "target a mid sd 1 mean 6", "target a mid mean 6 sd 1 x"))
+    == "line 1: expected: target ASSAY LEVEL mean NUMBER sd NUMBER"
+  expect problem("target a mid mean 6 sd {each("0", "-1")}") == "line 1: the sd must be above 0"
+  expect problem("target a mid mean 6.0000001 sd 1").starts_with("line 1: 6.0000001 isn't a number")
+  expect problem("target c mid mean 6 sd 1") == "line 1: the plan has no assay named c"
+  expect problem("target a low mean 6 sd 1") == "line 1: the assay has no control level named low"
 }
 
 test "a refused event is reported" {

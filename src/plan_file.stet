@@ -7,7 +7,7 @@
 import ./lines { Line, LineError }
 import ./notation
 import ./plan { Level, Plan }
-import ./rules { Deviation, Rule, Severity, Target }
+import ./rules { Rule, Severity }
 
 // An assay whose lines are still being read.
 type Draft { line_number: Int, levels: List<Level> = [], rules: List<Rule> = [] }
@@ -36,10 +36,8 @@ pub fn parse(file: [u8]) -> List<Plan> fails LineError {
 
 fn Draft.add(edit self, line: Line) {
   match line.words {
-    ["level", name, "mean", mean, "sd", sd] => {
-      deviation = Deviation.of(line.amount(sd)) else fail line.error("the sd must be above 0")
-      @levels.push(Level { name, target: Target { mean: line.amount(mean), sd: deviation } })
-    }
+    ["level", name, "mean", mean, "sd", sd] =>
+      @levels.push(Level { name, target: line.target(mean, sd) })
     ["warn", _, ..] => @add_rules(:warn, line)
     ["reject", _, ..] => @add_rules(:reject, line)
     ["assay", ..] => fail line.error("expected: assay NAME")

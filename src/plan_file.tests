@@ -1,4 +1,4 @@
-import ./rules { Shift }
+import ./rules { Shift, Target }
 
 fn problem(file: Str) -> Text {
   _ = parse(file) catch error { return error.text() }

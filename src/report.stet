@@ -1,8 +1,8 @@
 // Writes a lab's standing for people to read.
 import unicode
-import ./assay { Assay, Sample }
+import ./assay { Assay, Sample, TargetChange }
 import ./lab { Lab }
-import ./rules { Reading }
+import ./rules { Amount, Reading }
 import ./steps { Step, next_steps }
 import ./timeline { RerunReason, Verdict }
 
@@ -19,6 +19,7 @@ fn render_assay(subject: Assay) -> Text {
     + section("To be rerun", lists.rerun.map(sample_row))
     + section("Failed controls", control_rows(subject, :rejected))
     + section("Warnings", control_rows(subject, :warned))
+    + section("Target changes", subject.target_changes.map(change_row))
     + section("Next steps", step_rows(next_steps(subject), subject.lot))
 }
 
@@ -49,6 +50,7 @@ table explain(reason: RerunReason) -> Str {
   :measured_while_stopped => "measured while the assay was stopped"
   :control_failed         => "a control failed while it was waiting"
   :setup_changed          => "the lot or calibration changed while it was waiting"
+  :target_supplied        => "a target was supplied while it was waiting"
 }
 
 fn control_rows(subject: Assay, verdict: Verdict) -> List<List<Text>> {
@@ -58,7 +60,7 @@ fn control_rows(subject: Assay, verdict: Verdict) -> List<List<Text>> {
     rows.push([
       "control {index + 1}",
       control.level,
-      control.reading.value.text().without_trailing_zeros(),
+      amount_text(control.reading.value),
       distance_text(control.reading),
       "broke {control.judgment.broken.map(rule => rule.name).join(", ")}",
     ])
@@ -67,6 +69,8 @@ fn control_rows(subject: Assay, verdict: Verdict) -> List<List<Text>> {
   rows
 }
 
+fn amount_text(amount: Amount) -> Text { amount.text().without_trailing_zeros() }
+
 // This rounds away from zero, so that a control that's just past a limit doesn't seem to be on it.
 fn distance_text(reading: Reading) -> Text {
   offset = i128(reading.value.units) - reading.target.mean.units
@@ -74,6 +78,18 @@ fn distance_text(reading: Reading) -> Text {
   hundredths = (offset.abs() * 100 + sd - 1) / sd
   sign = if offset < 0 { "-" } else { "+" }
   "{sign}{hundredths / 100}.{Int(hundredths % 100).zero_pad(2)} SD"
+}
+
+fn change_row(change: TargetChange) -> List<Text> {
+  [
+    "from control {change.first_control}",
+    change.level,
+    "mean {amount_text(change.target.mean)}",
+    "sd {amount_text(change.target.sd)}",
+    match change.source {
+      :supplied => "supplied"
+    },
+  ]
 }
 
 fn step_rows(pending: [Step], lot: Text?) -> List<List<Text>> {

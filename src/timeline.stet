@@ -9,9 +9,10 @@ pub type Mark =
   | sample
   | recalibration
   | lot_change(key: Text)
+  | supplied_target
 
 pub type Status = trusted | warned | stopped
-pub type RerunReason = measured_while_stopped | control_failed | setup_changed
+pub type RerunReason = measured_while_stopped | control_failed | setup_changed | target_supplied
 pub type Standing = released | waiting | rerun(RerunReason)
 
 // A level is unchecked until one of its controls is accepted, and then follows its latest control.
@@ -99,7 +100,7 @@ spec fn accepts(mark: Mark, level: Int) -> Bool {
   mark is :control(measured, :accepted) and measured == level
 }
 
-spec fn is_change(mark: Mark) -> Bool { mark is :recalibration | :lot_change(_) }
+spec fn is_change(mark: Mark) -> Bool { mark is :recalibration | :lot_change(_) | :supplied_target }
 
 spec fn interrupts(mark: Mark) -> Bool { is_change(mark) or mark is :control(_, :rejected) }
 
@@ -251,6 +252,7 @@ pub fn Timeline.record(edit self, mark: Mark) {
     @standing(waiting) == match mark {
       :control(_, :rejected) => :rerun(:control_failed)
       :recalibration | :lot_change(_) => :rerun(:setup_changed)
+      :supplied_target => :rerun(:target_supplied)
       else => if is_confirmed(@marks, @checks.size, waiting) { :released } else { :waiting }
     }
   }
@@ -279,6 +281,10 @@ pub fn Timeline.record(edit self, mark: Mark) {
       }
 
       if not @needs_correction { @has_new_failure = false }
+    }
+    :supplied_target => {
+      @settled.grow_to(position + 1, :rerun(:target_supplied))
+      @checks = List.filled(@checks.size, Check.unchecked)
     }
     :control(_, :rejected) => {
       @settled.grow_to(position + 1, :rerun(:control_failed))
