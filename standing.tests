@@ -196,3 +196,42 @@ test "the changes of target are reported in order" {
     "    from control 2  low   mean -0.5   sd 0.000001  supplied",
   ]
 }
+
+// The numbers of counted, waiting and lost trials of the first material.
+fn tally(story: Str) -> (Int, Int, Int) {
+  counts = after(story).trials()[0]
+  (counts.counted, counts.waiting, counts.lost)
+}
+
+test "a trial is counted, waiting or lost as a sample in its place would be" {
+  expect tally("good, twenty, good") == (20, 0, 0)
+  expect tally("good, twenty, {each("low 5", "warn, high 15")}") == (0, 20, 0)
+  expect tally("low 5, twenty, good, good") == (0, 0, 20)
+}
+
+test "counted and lost trials stay that way" {
+  interruption = each("fail", "recalibrate", "lot B", "target high mean 15 sd 0.5")
+  expect tally("good, twenty, good, trial low L2 9, {interruption}, recalibrate, good, good")
+    == (20, 0, 1)
+}
+
+test "a trial is never judged, joins no pattern and releases nothing" {
+  glucose = after("good, S1, warn, trial low L2 99, trial high H2 15, trial low L2 5")
+  expect glucose.status() == :warned and glucose.controls.size == 3
+  expect standing_of(glucose, "S1") == :waiting
+  expect judgments(after("warn, trial low L2 5, warn")).last() == "rejected 1-2s 2-2s"
+}
+
+test "a trial that's waiting or lost adds no step" {
+  expect next_steps(after("trial low L2 5, good, trial low L2 5")).is_empty()
+}
+
+test "materials are told apart by level and not by case, and listed as they first came" {
+  story = "trial high m1 1, good, trial low M2 1, trial low M1 1, trial high M1 1, trial low m2 1"
+  expect render(lab_after(story)).lines()[1..] == [
+    "  Trials",
+    "    high  m1  0 counted  1 waiting  1 lost",
+    "    low   M2  0 counted  2 waiting  0 lost",
+    "    low   M1  0 counted  1 waiting  0 lost",
+  ]
+}

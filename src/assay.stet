@@ -1,9 +1,10 @@
-// One assay's record: its controls and their targets, its reagent lot and its samples.
+// One assay's record: its controls and their targets, its reagent lot, its samples and its trials.
 import unicode
 import ./chart { Chart, Judgment }
 import ./plan { Level, Plan }
 import ./rules { Amount, Limit, Reading, Target }
 import ./timeline { Mark, Standing, Status, Timeline }
+import ./trials { Material, MaterialKey, Trial, TrialCounts, key_of }
 
 // A sample's value is only passed on, so it can be any text, such as "5.40", "<0.1" or "positive".
 pub type Event =
@@ -11,6 +12,7 @@ pub type Event =
   | sample(name: Text, value: Text)
   | lot_change(lot: Text)
   | recalibration
+  | trial(level: Text, material: Text, value: Amount)
   | supplied_target(level: Text, target: Target)
 
 pub type Refusal = unknown_level(Text) | same_lot(Text) | already_measured(Text)
@@ -48,6 +50,7 @@ pub type Assay {
   pub readonly target_changes: List<TargetChange> = [],
   internal readonly targets: List<Target>,  // Each level's present one, in the plan's order.
   internal readonly measurements: Map<Text, Measurement> = Map(),
+  internal readonly materials: Map<MaterialKey, Material> = Map(),
   internal readonly timeline: Timeline,
   internal readonly chart: Chart,
 }
@@ -112,6 +115,7 @@ pub spec fn Assay.is_new(self, assay_plan: Plan) -> Bool {
     and @controls.is_empty()
     and @target_changes.is_empty()
     and @measurements.is_empty()
+    and @materials.is_empty()
     and @timeline.marks.is_empty()
 }
 
@@ -211,12 +215,17 @@ pub fn Assay.lists(self) -> Lists {
 
 spec fn times_listed(list: [Sample], name: Str) -> Int { list.count(sample => sample.name == name) }
 
+// Returns a row for each material with trials that aren't used up, ordered by the first of those.
+pub fn Assay.trials(self) -> List<TrialCounts> {
+  @materials.map((_, material) => material.counts(@timeline))
+}
+
 // Records the next thing that happened.
 pub fn Assay.record(edit self, event: Event) fails Refusal {
   claim identical(@plan, old @plan)
   claim if fails { identical(self, old self) }
   claim fails == match event {
-    :control(name, _) | :supplied_target(name, _) => not @has_level(name)
+    :control(name, _) | :trial(name, _, _) | :supplied_target(name, _) => not @has_level(name)
     :sample(name, _) =>
       (old self).sample(name) is some(earlier) and earlier.standing is :released | :waiting
     :lot_change(lot) =>
@@ -302,6 +311,7 @@ pub fn Assay.record(edit self, event: Event) fails Refusal {
       @change_setup(new_lot: lot)
     }
     :recalibration => @change_setup(new_lot: none)
+    :trial(level, material, value) => @measure_trial(level, material, value)
     :supplied_target(level, target) => {
       @change_target(@level_named(level), target, :supplied)
       @timeline.record(:supplied_target)
@@ -336,7 +346,7 @@ spec fn Assay.is_mark_of(self, event: Event, mark: Mark) -> Bool {
       and control.reading == Reading { value, target: latest_target(@target_changes, known) }
       and @chart.all_levels.last() == control.reading
       and @chart.is_right(control.judgment, level, @plan.rules)
-    :sample(_, _) => mark == :sample
+    :sample(_, _) | :trial(_, _, _) => mark == :sample
     :lot_change(lot) => mark is :lot_change(key) and key == unicode.name_key(lot)
     :recalibration => mark == :recalibration
     :supplied_target(_, _) => mark == :supplied_target
@@ -390,6 +400,17 @@ fn Assay.measure_sample(edit self, name: Str, value: Str) fails Refusal {
 
   @measurements[name] = Measurement { value, position: @timeline.marks.size }
   @timeline.record(:sample)
+}
+
+fn Assay.measure_trial(edit self, level: Str, name: Str, value: Amount) fails Refusal {
+  _ = @level_named(level)
+  position = @timeline.marks.size
+  @timeline.record(:sample)
+  @materials.get_or_insert(key_of(level, name), Material {
+    level,
+    name,
+    first_position: position,
+  }).trials.push(Trial { value, position })
 }
 
 // A change with no new lot is a recalibration.

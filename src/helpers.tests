@@ -34,6 +34,11 @@ pub fn story_log(story: Str) -> Text {
   story.split_text(", ").map(part => log_lines(part)).join("\n")
 }
 
+// The story of twenty trials of low L2, which read these two values in turn.
+pub fn twenty_trials(first: Str, second: Str) -> Text {
+  List.filled(10, "trial low L2 {first}, trial low L2 {second}").join(", ")
+}
+
 fn log_lines(part: Str) -> Text {
   match part.words().list() {
     ["good"] => "control glucose low 5.0\ncontrol glucose high 15.0"
@@ -42,7 +47,11 @@ fn log_lines(part: Str) -> Text {
     ["recalibrate"] => "recalibrate glucose"
     ["lot", lot] => "lot glucose {lot}"
     ["low" | "high", _] => "control glucose {part}"
-    ["target", ..] => part.replace("target ", "target glucose ")
+    ["twenty"] => story_log(twenty_trials("5.4", "5.6"))
+    ["trial" | "target", ..] => {
+      (kind, rest) = part.cut(' ')
+      "{kind} glucose {rest else ""}"
+    }
     else => "sample glucose {part} 5.4"
   }
 }

@@ -32,6 +32,10 @@ spec fn describes(words: [Str], event: Event) -> Bool {
       words is ["sample", _, named, written] and named == name and written == value
     :lot_change(lot) => words is ["lot", _, named] and named == lot
     :recalibration => words is ["recalibrate", _]
+    :trial(level, material, value) => words is ["trial", _, named, written, number]
+      and named == level
+      and written == material
+      and Amount.read(number) == value
     :supplied_target(level, target) => words is ["target", _, named, "mean", mean, "sd", sd]
       and named == level
       and Amount.read(mean) == target.mean
@@ -45,12 +49,14 @@ fn parse_event(line: Line) -> Event {
     ["sample", _, name, value] => :sample(name, value)
     ["lot", _, lot] => :lot_change(lot)
     ["recalibrate", _] => :recalibration
+    ["trial", _, level, material, value] => :trial(level, material, line.amount(value))
     ["target", _, level, "mean", mean, "sd", sd] => :supplied_target(level, line.target(mean, sd))
     ["control", ..] => fail line.error("expected: control ASSAY LEVEL NUMBER")
     ["sample", ..] => fail line.error("expected: sample ASSAY NAME VALUE")
     ["lot", ..] => fail line.error("expected: lot ASSAY NAME")
     ["recalibrate", ..] => fail line.error("expected: recalibrate ASSAY")
+    ["trial", ..] => fail line.error("expected: trial ASSAY LEVEL MATERIAL NUMBER")
     ["target", ..] => fail line.error("expected: target ASSAY LEVEL mean NUMBER sd NUMBER")
-    else => fail line.error("expected control, sample, lot, recalibrate or target")
+    else => fail line.error("expected control, sample, lot, recalibrate, trial or target")
   }
 }

@@ -65,7 +65,15 @@ test "a line of the wrong shape is reported" {
   expect problem("lot a #12") == "line 1: expected: lot ASSAY NAME"
   expect problem("recalibrate") == "line 1: expected: recalibrate ASSAY"
   expect problem("contrl a mid 99")
-    == "line 1: expected control, sample, lot, recalibrate or target"
+    == "line 1: expected control, sample, lot, recalibrate, trial or target"
+}
+
+test "a trial needs a known level, a material and a number" {
+  expect problem(each("trial a mid 5", "trial a mid M 5 mg"))
+    == "line 1: expected: trial ASSAY LEVEL MATERIAL NUMBER"
+  expect problem("trial a mid M <5").starts_with("line 1: <5 isn't a number")
+  expect problem("trial c mid M 5") == "line 1: the plan has no assay named c"
+  expect problem("trial a low M 5") == "line 1: the assay has no control level named low"
 }
 
 test "a target is written as in the plan" {

@@ -5,6 +5,7 @@ import ./lab { Lab }
 import ./rules { Amount, Reading }
 import ./steps { Step, next_steps }
 import ./timeline { RerunReason, Verdict }
+import ./trials { TrialCounts }
 
 pub fn render(subject: Lab) -> Text {
   subject.assays.map((_, each_assay) => render_assay(each_assay)).join("\n")
@@ -19,6 +20,7 @@ fn render_assay(subject: Assay) -> Text {
     + section("To be rerun", lists.rerun.map(sample_row))
     + section("Failed controls", control_rows(subject, :rejected))
     + section("Warnings", control_rows(subject, :warned))
+    + section("Trials", subject.trials().map(trial_row))
     + section("Target changes", subject.target_changes.map(change_row))
     + section("Next steps", step_rows(next_steps(subject), subject.lot))
 }
@@ -78,6 +80,16 @@ fn distance_text(reading: Reading) -> Text {
   hundredths = (offset.abs() * 100 + sd - 1) / sd
   sign = if offset < 0 { "-" } else { "+" }
   "{sign}{hundredths / 100}.{Int(hundredths % 100).zero_pad(2)} SD"
+}
+
+fn trial_row(counts: TrialCounts) -> List<Text> {
+  [
+    counts.level,
+    counts.material,
+    "{counts.counted} counted",
+    "{counts.waiting} waiting",
+    "{counts.lost} lost",
+  ]
 }
 
 fn change_row(change: TargetChange) -> List<Text> {

@@ -6,7 +6,7 @@ pub type Verdict = accepted | warned | rejected
 // One thing that happened. Two reagent lots are the same if their keys are equal.
 pub type Mark =
   | control(level: Size, verdict: Verdict)
-  | sample
+  | sample  // Or a trial, which gets the standing that a sample would have in its place.
   | recalibration
   | lot_change(key: Text)
   | supplied_target

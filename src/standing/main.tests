@@ -62,6 +62,43 @@ test "an assay with no lot is told to name the one in use first" with scenarios 
   })
 }
 
+test "a supplied target sends waiting results for a rerun, and loses waiting trials"
+    with scenarios {
+  story = "good, S1, trial low L2 5.4, target low mean 6 sd 0.25, S2, low 6"
+  stopped = """
+    glucose: stopped
+      To be rerun
+        S1  5.4  a target was supplied while it was waiting
+        S2  5.4  measured while the assay was stopped
+      Trials
+        low  L2  0 counted  0 waiting  1 lost
+      Target changes
+        from control 3  low  mean 6  sd 0.25  supplied
+      Next steps
+        1. Pass the high control with no warning.
+        2. Rerun S1, S2.
+        3. Pass the low control with no warning.
+        4. Pass the high control with no warning.
+
+    """
+  resumed = """
+    glucose: trusted
+      Released
+        S1  5.4
+        S2  5.4
+      Trials
+        low  L2  0 counted  0 waiting  1 lost
+      Target changes
+        from control 3  low  mean 6  sd 0.25  supplied
+
+    """
+  with_story_plan(() => {
+    expect run_command("plan", input: story_log(story)) == CommandResult { stdout: stopped }
+    expect run_command("plan", input: story_log("{story}, high 15.0, S1, S2, low 6, high 15.0"))
+      == CommandResult { stdout: resumed }
+  })
+}
+
 test "nothing is released from a log with a mistake in it" with scenarios {
   with_demo(() => {
     expect run_command("plan", input: demo_log + "control glucos low 9") == CommandResult {
