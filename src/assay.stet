@@ -2,7 +2,8 @@
 import unicode
 import ./chart { Chart, Judgment }
 import ./plan { Level, Plan }
-import ./rules { Amount, Limit, Reading, Target }
+import ./rules { Amount, Deviation, Limit, Reading, Target }
+import ./statistics
 import ./timeline { Mark, Standing, Status, Timeline }
 import ./trials { Material, MaterialKey, Trial, TrialCounts, key_of }
 
@@ -13,9 +14,18 @@ pub type Event =
   | lot_change(lot: Text)
   | recalibration
   | trial(level: Text, material: Text, value: Amount)
+  | adoption(level: Text, material: Text)
   | supplied_target(level: Text, target: Target)
 
-pub type Refusal = unknown_level(Text) | same_lot(Text) | already_measured(Text)
+const trials_needed = 20
+
+pub type Refusal =
+  | unknown_level(Text)
+  | same_lot(Text)
+  | already_measured(Text)
+  | too_few_trials(material: Text, counted: Int)
+  | zero_sd(material: Text)
+  | sd_too_large(material: Text)
 
 pub Refusal is Shown {
   fn text(self) -> Text {
@@ -24,13 +34,17 @@ pub Refusal is Shown {
       :same_lot(lot) => "lot {lot} is already in use"
       :already_measured(name) =>
         "sample {name} isn't due for a rerun, so a second measurement needs a name of its own"
+      :too_few_trials(material, counted) => "material {material} has {counted} counted {if counted == 1 { "trial" } else { "trials" }}, and needs {trials_needed}"
+      :zero_sd(material) => "the SD of material {material}'s counted trials rounds to 0"
+      :sd_too_large(material) =>
+        "the SD of material {material}'s counted trials is too large for a plan"
     }
   }
 }
 
 pub data Control { level: Text, reading: Reading, judgment: Judgment }
 
-pub type TargetSource = supplied
+pub type TargetSource = supplied | trials(count: Int, material: Text)
 
 // `first_control` is the number that the assay's next control took, counting from 1.
 pub data TargetChange { first_control: Int, level: Text, target: Target, source: TargetSource }
@@ -217,7 +231,11 @@ spec fn times_listed(list: [Sample], name: Str) -> Int { list.count(sample => sa
 
 // Returns a row for each material with trials that aren't used up, ordered by the first of those.
 pub fn Assay.trials(self) -> List<TrialCounts> {
-  @materials.map((_, material) => material.counts(@timeline))
+  // The map doesn't keep its order once an adoption has removed a material.
+  @materials
+    .map((_, material) => (material.first_position, material.counts(@timeline)))
+    .sorted_by(((position, _)) => position)
+    .map(((_, counts)) => counts)
 }
 
 // Records the next thing that happened.
@@ -231,6 +249,7 @@ pub fn Assay.record(edit self, event: Event) fails Refusal {
     :lot_change(lot) =>
       old @lot is some(in_use) and unicode.name_key(in_use) == unicode.name_key(lot)
     :recalibration => false
+    :adoption(level, material) => not (old self).can_adopt(level, material)
   }
 
   // No control is ever struck from the record, or judged again.
@@ -288,16 +307,20 @@ pub fn Assay.record(edit self, event: Event) fails Refusal {
   claim if succeeds {
     match event {
       :supplied_target(level, target) => @has_changed(old @target_changes, level, target, :supplied)
+      :adoption(level, material) => @has_adopted(old self, level, material)
       else => @target_changes == old @target_changes
     }
   }
 
   // The timeline is told exactly what happened, so its claims hold of the real events.
-  claim if succeeds {
+  claim if succeeds and event is not :adoption(_, _) {
     @timeline.marks.last() is some(mark)
       and @timeline.marks == old @timeline.marks + [mark]
       and @is_mark_of(event, mark)
   }
+
+  // An adoption leaves the timeline alone, so it changes no status and no standing.
+  claim if event is :adoption(_, _) { identical(@timeline, old @timeline) }
 
   match event {
     :control(level, value) => @measure_control(level, value)
@@ -312,6 +335,7 @@ pub fn Assay.record(edit self, event: Event) fails Refusal {
     }
     :recalibration => @change_setup(new_lot: none)
     :trial(level, material, value) => @measure_trial(level, material, value)
+    :adoption(level, material) => @adopt(level, material)
     :supplied_target(level, target) => {
       @change_target(@level_named(level), target, :supplied)
       @timeline.record(:supplied_target)
@@ -335,6 +359,34 @@ spec fn Assay.has_changed(
     and change.source == source
 }
 
+// The values of the material's trials that a sample's release would vouch for.
+spec fn Assay.counted(self, level: Str, name: Str) -> [Amount] {
+  material = @materials.get(key_of(level, name)) else return []
+  material.trials
+    .filter(trial => @timeline.standing(trial.position) == :released)
+    .map(trial => trial.value)
+}
+
+spec fn Assay.can_adopt(self, level: Str, name: Str) -> Bool {
+  values = @counted(level, name)
+  @has_level(level)
+    and values.size >= 20
+    and statistics.sd_is_at_least(values, 1)
+    and not statistics.sd_is_at_least(values, Int.max_value() + 1)
+}
+
+// The level's new target is the mean and SD of the trials that were counted before.
+spec fn Assay.has_adopted(self, before: Assay, level: Str, name: Str) -> Bool {
+  values = before.counted(level, name)
+  @target_changes.last() is some(change)
+    and @has_changed(before.target_changes, level, change.target, change.source)
+    and statistics.is_mean_of(values, change.target.mean)
+    and statistics.is_sd_of(values, change.target.sd)
+    and change.source is :trials(count, spelling)
+    and count == values.size
+    and before.materials.get(key_of(level, name))?.name == spelling
+}
+
 spec fn Assay.is_mark_of(self, event: Event, mark: Mark) -> Bool {
   match event {
     :control(name, value) => mark is :control(level, verdict)
@@ -349,6 +401,7 @@ spec fn Assay.is_mark_of(self, event: Event, mark: Mark) -> Bool {
     :sample(_, _) | :trial(_, _, _) => mark == :sample
     :lot_change(lot) => mark is :lot_change(key) and key == unicode.name_key(lot)
     :recalibration => mark == :recalibration
+    :adoption(_, _) => false
     :supplied_target(_, _) => mark == :supplied_target
   }
 }
@@ -411,6 +464,20 @@ fn Assay.measure_trial(edit self, level: Str, name: Str, value: Amount) fails Re
     name,
     first_position: position,
   }).trials.push(Trial { value, position })
+}
+
+fn Assay.adopt(edit self, level_name: Str, name: Str) fails Refusal {
+  level = @level_named(level_name)
+  key = key_of(level_name, name)
+  material = @materials.get(key) else fail :too_few_trials(name, 0)
+  values = material.counted_values(@timeline)
+  if values.size < trials_needed { fail :too_few_trials(material.name, values.size) }
+
+  sd = statistics.sd(values) else fail :sd_too_large(material.name)
+  deviation = Deviation.of(sd) else fail :zero_sd(material.name)
+  target = Target { mean: statistics.mean(values), sd: deviation }
+  @change_target(level, target, :trials(values.size, material.name))
+  @materials.swap_remove(key)
 }
 
 // A change with no new lot is a recalibration.

@@ -48,7 +48,7 @@ fn log_lines(part: Str) -> Text {
     ["lot", lot] => "lot glucose {lot}"
     ["low" | "high", _] => "control glucose {part}"
     ["twenty"] => story_log(twenty_trials("5.4", "5.6"))
-    ["trial" | "target", ..] => {
+    ["trial" | "adopt" | "target", ..] => {
       (kind, rest) = part.cut(' ')
       "{kind} glucose {rest else ""}"
     }

@@ -36,6 +36,8 @@ spec fn describes(words: [Str], event: Event) -> Bool {
       and named == level
       and written == material
       and Amount.read(number) == value
+    :adoption(level, material) =>
+      words is ["adopt", _, named, written] and named == level and written == material
     :supplied_target(level, target) => words is ["target", _, named, "mean", mean, "sd", sd]
       and named == level
       and Amount.read(mean) == target.mean
@@ -50,13 +52,15 @@ fn parse_event(line: Line) -> Event {
     ["lot", _, lot] => :lot_change(lot)
     ["recalibrate", _] => :recalibration
     ["trial", _, level, material, value] => :trial(level, material, line.amount(value))
+    ["adopt", _, level, material] => :adoption(level, material)
     ["target", _, level, "mean", mean, "sd", sd] => :supplied_target(level, line.target(mean, sd))
     ["control", ..] => fail line.error("expected: control ASSAY LEVEL NUMBER")
     ["sample", ..] => fail line.error("expected: sample ASSAY NAME VALUE")
     ["lot", ..] => fail line.error("expected: lot ASSAY NAME")
     ["recalibrate", ..] => fail line.error("expected: recalibrate ASSAY")
     ["trial", ..] => fail line.error("expected: trial ASSAY LEVEL MATERIAL NUMBER")
+    ["adopt", ..] => fail line.error("expected: adopt ASSAY LEVEL MATERIAL")
     ["target", ..] => fail line.error("expected: target ASSAY LEVEL mean NUMBER sd NUMBER")
-    else => fail line.error("expected control, sample, lot, recalibrate, trial or target")
+    else => fail line.error("expected control, sample, lot, recalibrate, trial, adopt or target")
   }
 }

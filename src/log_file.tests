@@ -65,7 +65,7 @@ test "a line of the wrong shape is reported" {
   expect problem("lot a #12") == "line 1: expected: lot ASSAY NAME"
   expect problem("recalibrate") == "line 1: expected: recalibrate ASSAY"
   expect problem("contrl a mid 99")
-    == "line 1: expected control, sample, lot, recalibrate, trial or target"
+    == "line 1: expected control, sample, lot, recalibrate, trial, adopt or target"
 }
 
 test "a trial needs a known level, a material and a number" {
@@ -74,6 +74,20 @@ test "a trial needs a known level, a material and a number" {
   expect problem("trial a mid M <5").starts_with("line 1: <5 isn't a number")
   expect problem("trial c mid M 5") == "line 1: the plan has no assay named c"
   expect problem("trial a low M 5") == "line 1: the assay has no control level named low"
+}
+
+test "an adoption needs a known level, and a material that has had trials" {
+  expect problem(each("adopt a mid", "adopt a mid M 5"))
+    == "line 1: expected: adopt ASSAY LEVEL MATERIAL"
+  expect problem("adopt c mid M") == "line 1: the plan has no assay named c"
+  expect problem("adopt a low M") == "line 1: the assay has no control level named low"
+  expect problem("adopt a mid M") == "line 1: material M has 0 counted trials, and needs 20"
+}
+
+test "a material's trials count in their own assay alone" {
+  log = "control a mid 10\ntrial a mid M 1\ncontrol a mid 10\n"
+  expect problem(log + "adopt a mid m") == "line 4: material M has 1 counted trial, and needs 20"
+  expect problem(log + "adopt b mid M") == "line 4: material M has 0 counted trials, and needs 20"
 }
 
 test "a target is written as in the plan" {

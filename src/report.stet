@@ -100,6 +100,7 @@ fn change_row(change: TargetChange) -> List<Text> {
     "sd {amount_text(change.target.sd)}",
     match change.source {
       :supplied => "supplied"
+      :trials(count, material) => "{count} trials of {material}"
     },
   ]
 }

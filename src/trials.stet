@@ -18,6 +18,10 @@ pub data Material { level: Text, name: Text, first_position: Size, trials: List<
 
 pub data TrialCounts { level: Text, material: Text, counted: Int, waiting: Int, lost: Int }
 
+pub fn Material.counted_values(self, history: Timeline) -> List<Amount> {
+  @trials.filter(trial => history.standing(trial.position) == :released).map(trial => trial.value)
+}
+
 pub fn Material.counts(self, history: Timeline) -> TrialCounts {
   TrialCounts {
     level: @level,

@@ -99,6 +99,34 @@ test "a supplied target sends waiting results for a rerun, and loses waiting tri
   })
 }
 
+test "a lab moves to new material without stopping" with scenarios {
+  story = "good, twenty, good, S1, trial high H2 16.1, adopt low l2, low 5.5, high 15.0, "
+    + "trial high h2 16.3"
+  report = """
+    glucose: trusted
+      Released
+        S1  5.4
+      Trials
+        high  H2  1 counted  1 waiting  0 lost
+      Target changes
+        from control 5  low  mean 5.5  sd 0.102598  20 trials of L2
+
+    """
+  with_story_plan(() => {
+    expect run_command("plan", input: story_log(story)) == CommandResult { stdout: report }
+  })
+}
+
+test "a material can't be adopted while its trials are waiting" with scenarios {
+  with_story_plan(() => {
+    expect run_command("plan", input: story_log("good, twenty, low 5.0, adopt low L2"))
+      == CommandResult {
+        exit_code: 1,
+        stderr: "standing: standard input: line 24: material L2 has 0 counted trials, and needs 20\n",
+      }
+  })
+}
+
 test "nothing is released from a log with a mistake in it" with scenarios {
   with_demo(() => {
     expect run_command("plan", input: demo_log + "control glucos low 9") == CommandResult {
