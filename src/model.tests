@@ -6,6 +6,7 @@ import ./lines { LineError }
 import ./log_file
 import ./plan_file
 import ./report
+import ./rules { Amount }
 
 fn plan_text(levels: Int) -> Text {
   var text = "assay a\nwarn 1-2s 3T 2of3-1s\nreject 1-3s 2-2s R-4s 5x\n"
@@ -16,12 +17,34 @@ fn plan_text(levels: Int) -> Text {
   text
 }
 
-// `halves` is the distance from the target, in halves of an SD. A change with no lot is a
-// recalibration.
+// The model's amounts are in millionths.
+const one = 1_000_000
+
+fn written(amount: Int) -> Text { Amount.units(amount).text().without_trailing_zeros() }
+
+data Aim { mean: Int, sd: Int }
+
+// A control's value, and the target that its level had then.
+data Point { value: Int, aim: Aim }
+
+fn Point.offset(self) -> Int { @value - @aim.mean }
+
+// Says whether it's more than this many SD above its mean, or below if `sign` is -1.
+fn Point.is_out(self, sign: Int, limit: Int) -> Bool { @offset() * sign > limit * @aim.sd }
+
+fn Point.is_under(self, other: Point) -> Bool {
+  @offset() * other.aim.sd < other.offset() * @aim.sd
+}
+
+// A change with no lot is a recalibration. Trials come several in a row, so that a short history
+// can have enough of them.
 type Entry =
-  | control(level: Int, halves: Int, broken: List<Text>)
+  | control(level: Int, point: Point, broken: List<Text>)
   | sample(name: Text)
   | change(lot: Text?)
+  | trials(level: Int, material: Text, values: List<Int>)
+  | adopt(level: Int, material: Text)
+  | supply(level: Int, aim: Aim)
 
 fn is_failure(entry: Entry) -> Bool {
   entry is :control(_, _, broken) and broken.any(rule => rule is "1-3s" | "2-2s" | "R-4s" | "5x")
@@ -31,7 +54,7 @@ fn is_accepted(entry: Entry, level: Int) -> Bool {
   entry is :control(measured, _, broken) and measured == level and broken.is_empty()
 }
 
-fn is_break(entry: Entry) -> Bool { entry is :change(_) or is_failure(entry) }
+fn is_break(entry: Entry) -> Bool { entry is :change(_) | :supply(_, _) or is_failure(entry) }
 
 fn since_last(history: [Entry], is_wanted: fn(Entry) -> Bool) -> [Entry] {
   history[(history.find_last_where(is_wanted) else -1) + 1..]
@@ -72,32 +95,36 @@ fn since_correction(history: [Entry]) -> [Entry] {
   history
 }
 
-fn ends_out(series: [Int], count: Int, window: Int, halves: Int) -> Bool {
+fn ends_out(series: [Point], count: Int, window: Int, limit: Int) -> Bool {
   [1, -1].any(
-    sign => series[series.size - 1] * sign > halves
-      and series.last_items(window).count(value => value * sign > halves) >= count
+    sign => series[series.size - 1].is_out(sign, limit)
+      and series.last_items(window).count(point => point.is_out(sign, limit)) >= count
   )
 }
 
-fn broken_by(history: [Entry], levels: Int, level: Int, halves: Int) -> List<Text> {
-  var both = List<Int>(), own = List<Int>()
+fn broken_by(history: [Entry], levels: Int, level: Int, point: Point) -> List<Text> {
+  var both = List<Point>(), own = List<Point>()
   for entry in since_correction(history) {
-    :control(measured, value, _) = entry else continue
-    both.push(value)
-    if measured == level { own.push(value) }
+    :control(measured, earlier, _) = entry else continue
+    both.push(earlier)
+    if measured == level { own.push(earlier) }
   }
 
-  both.push(halves)
-  own.push(halves)
+  both.push(point)
+  own.push(point)
 
   var broken = List<Text>()
-  if halves.abs() > 4 { broken.push("1-2s") }
-  if own.last_items(3) is [a, b, c] and (a < b < c or a > b > c) { broken.push("3T") }
-  if ends_out(both, 2, 3, 2) or ends_out(own, 2, 3, 2) { broken.push("2of3-1s") }
-  if halves.abs() > 6 { broken.push("1-3s") }
-  if ends_out(both, 2, 2, 4) or ends_out(own, 2, 2, 4) { broken.push("2-2s") }
+  if ends_out(own, 1, 1, 2) { broken.push("1-2s") }
+  if own.last_items(3) is [a, b, c]
+      and ((a.is_under(b) and b.is_under(c)) or (c.is_under(b) and b.is_under(a))) {
+    broken.push("3T")
+  }
+
+  if ends_out(both, 2, 3, 1) or ends_out(own, 2, 3, 1) { broken.push("2of3-1s") }
+  if ends_out(own, 1, 1, 3) { broken.push("1-3s") }
+  if ends_out(both, 2, 2, 2) or ends_out(own, 2, 2, 2) { broken.push("2-2s") }
   if both.last_items(max(levels, 2))
-      .any(other => min(other, halves) < -4 and max(other, halves) > 4) {
+      .any(other => [1, -1].any(sign => point.is_out(sign, 2) and other.is_out(-sign, 2))) {
     broken.push("R-4s")
   }
 
@@ -154,10 +181,68 @@ fn lot_in_use(history: [Entry]) -> Text? {
   none
 }
 
+// The positions of the material's trials since it was last adopted.
+fn unused_trials(history: [Entry], level: Int, material: Str) -> List<Int> {
+  var positions = List<Int>()
+  for position, entry in history {
+    match entry {
+      :trials(of, name, _) if of == level and name.equals_no_case_ascii(material) =>
+        positions.push(position)
+      :adopt(of, name) if of == level and name.equals_no_case_ascii(material) => positions.clear()
+      else => {}
+    }
+  }
+
+  positions
+}
+
+// The values of those trials in whose place a sample would be in this list.
+fn trial_values(history: [Entry], levels: Int, level: Int, material: Str, list: Str) -> List<Int> {
+  var found = List<Int>()
+  for position in unused_trials(history, level, material) {
+    :trials(_, _, values) = history[position] else continue
+    if list_of(history, levels, position) == list { found.extend(values) }
+  }
+
+  found
+}
+
+fn nearest(amount: F64) -> Int {
+  amount.round().to_int() else panic("the model's amounts are small")
+}
+
+// The level and the target that the entry at this position sets, if it does.
+fn change_at(history: [Entry], levels: Int, position: Int) -> (Int, Aim)? {
+  if history[position] is :supply(level, aim) { return (level, aim) }
+
+  :adopt(level, material) = history[position] else return none
+  values =
+    trial_values(history[..position], levels, level, material, "released").map(value => F64(value))
+  mean = values.sum() / F64(values.size)
+  variance = values.sum(value => (value - mean).powi(2)) / F64(values.size - 1)
+  (level, Aim { mean: nearest(mean), sd: nearest(variance.sqrt()) })
+}
+
+fn aim_of(history: [Entry], levels: Int, level: Int) -> Aim {
+  for position in reverse 0..history.size {
+    if change_at(history, levels, position) is some((changed, aim)) and changed == level {
+      return aim
+    }
+  }
+
+  Aim { mean: 100 * (level + 1) * one, sd: 2 * (level + 1) * one }
+}
+
 // Says why the entry has to be refused, if it does.
 fn refusal(history: [Entry], levels: Int, entry: Entry) -> Text? {
   if entry is :change(some(lot)) and lot_in_use(history)?.upper_ascii() == lot.upper_ascii() {
     return "same lot"
+  }
+
+  if entry is :adopt(level, material) {
+    values = trial_values(history, levels, level, material, "released")
+    if values.size < 20 { return "too few trials" }
+    if values.min() == values.max() { return "no spread" }
   }
 
   :sample(_) = entry else return none
@@ -182,15 +267,45 @@ fn next_entry(edit rng: random.Rng, history: [Entry], levels: Int) -> Entry {
 
   level = rng.below(levels)
   halves = if rng.below(4) == 0 { rng.below(15) - 7 } else { rng.below(5) - 2 }
-  :control(level, halves, broken_by(history, levels, level, halves))
+  aim = aim_of(history, levels, level)
+  point = Point { value: aim.mean + halves * aim.sd / 2, aim }
+  :control(level, point, broken_by(history, levels, level, point))
 }
 
-fn log_line(entry: Entry, position: Int) -> Text {
+fn next_material_entry(edit rng: random.Rng, history: [Entry], levels: Int) -> Entry {
+  // Good controls of each level in turn let enough trials be counted.
+  if rng.below(2) == 0 {
+    due = history.count(entry => entry is :control(_, _, _)) % levels
+    aim = aim_of(history, levels, due)
+    point = Point { value: aim.mean, aim }
+    return :control(due, point, broken_by(history, levels, due, point))
+  }
+
+  level = rng.below(min(levels, 2))
+  material = ["M", "m", "N", "steady"][rng.below(4)]
+  match rng.below(10) {
+    0 => :supply(rng.below(levels), Aim {
+      mean: (rng.below(200) - 50) * one,
+      sd: (rng.below(4) + 1) * one,
+    })
+    1..=4 => :adopt(level, material)
+    else => {
+      spread = if material == "steady" { 1 } else { 9 }
+      :trials(level, material, List.filled_by(rng.below(30) + 1, _ => -rng.below(spread) * one))
+    }
+  }
+}
+
+fn log_lines(entry: Entry, position: Int) -> Text {
   match entry {
-    :control(level, halves, _) => "control a {level} {(100 + halves) * (level + 1)}"
+    :control(level, point, _) => "control a {level} {written(point.value)}"
     :sample(name) => "sample a {name} {position}"
     :change(none) => "recalibrate a"
     :change(some(lot)) => "lot a {lot}"
+    :trials(level, material, values) =>
+      values.map(value => "trial a {level} {material} {written(value)}").join("\n")
+    :adopt(level, material) => "adopt a {level} {material}"
+    :supply(level, aim) => "target a {level} mean {written(aim.mean)} sd {written(aim.sd)}"
   }
 }
 
@@ -212,12 +327,48 @@ fn rows_under(printed: Str, title: Str) -> List<List<Str>> {
 fn control_rows(history: [Entry], has_failed: Bool) -> List<Text> {
   var rows = List<Text>()
   for index, entry in history.filter(past => past is :control(_, _, _)) {
-    :control(level, halves, broken) = entry else continue
+    :control(level, point, broken) = entry else continue
     if broken.is_empty() or is_failure(entry) != has_failed { continue }
 
-    value = (100 + halves) * (level + 1)
-    distance = "{if halves < 0 { "-" } else { "+" }}{(F64(halves.abs()) / 2.0).to_fixed(2)}"
+    value = written(point.value)
+    hundredths = (point.offset().abs() * 100).ceil_div(point.aim.sd)
+    distance = "{if point.offset() < 0 { "-" } else { "+" }}{(F64(hundredths) / 100.0).to_fixed(2)}"
     rows.push("control {index + 1} {level} {value} {distance} SD broke {broken.join(", ")}")
+  }
+
+  rows
+}
+
+fn trial_rows(history: [Entry], levels: Int) -> List<Text> {
+  var rows = List<Text>()
+  for position, entry in history {
+    :trials(level, material, _) = entry else continue
+    if unused_trials(history, level, material).first() != position { continue }
+
+    counts = [("released", "counted"), ("waiting", "waiting"), ("rerun", "lost")].map(
+      ((list, word)) => "{trial_values(history, levels, level, material, list).size} {word}"
+    )
+    rows.push("{level} {material} {counts.join(" ")}")
+  }
+
+  rows
+}
+
+fn change_rows(history: [Entry], levels: Int) -> List<Text> {
+  var rows = List<Text>()
+  for position, entry in history {
+    (level, aim) = change_at(history, levels, position) else continue
+    earlier = history[..position]
+    var source = "supplied"
+    if entry is :adopt(_, material)
+        and earlier[unused_trials(earlier, level, material)[0]] is :trials(_, first, _) {
+      source = "{trial_values(earlier, levels, level, material, "released").size} trials of {first}"
+    }
+
+    number = earlier.count(past => past is :control(_, _, _)) + 1
+    rows.push(
+      "from control {number} {level} mean {written(aim.mean)} sd {written(aim.sd)} {source}"
+    )
   }
 
   rows
@@ -238,22 +389,32 @@ fn check_report(printed: Str, history: [Entry], levels: Int) {
   for (title, has_failed) in [("Failed controls", true), ("Warnings", false)] {
     expect rows_under(printed, title).map(row => row.join(" ")) == control_rows(history, has_failed)
   }
+
+  expect rows_under(printed, "Trials").map(row => row.join(" ")) == trial_rows(history, levels)
+  expect rows_under(printed, "Target changes").map(row => row.join(" "))
+    == change_rows(history, levels)
 }
 
-// Compares the two after each event, and returns the rules, statuses, lists and refusals that came
-// up.
-fn compare(seed: u64, levels: Int) -> Set<Text> {
+// Compares the two after each event, and returns the rules, statuses, lists, refusals and adoptions
+// that came up.
+fn compare(seed: u64, levels: Int, has_new_material: Bool = false) -> Set<Text> {
   var rng = random.new(seed), history = List<Entry>(), seen = Set<Text>()
   var bench = Lab.new(plan_file.parse(plan_text(levels)))
   while history.size < 60 {
-    entry = next_entry(edit rng, history, levels)
-    line = log_line(entry, history.size)
+    entry = if has_new_material and rng.below(3) > 0 {
+      next_material_entry(edit rng, history, levels)
+    } else {
+      next_entry(edit rng, history, levels)
+    }
+
+    line = log_lines(entry, history.size)
     if refusal(history, levels, entry) is some(reason) {
       expect log_file.replay(edit bench, line) fails LineError { .. }
       seen.add(reason)
     } else {
       log_file.replay(edit bench, line)
       history.push(entry)
+      if entry is :adopt(_, _) { seen.add("adopted") }
     }
 
     actual = bench.assays["a"]
@@ -288,4 +449,18 @@ test "the model's logs reach all 7 rules, 3 statuses, 3 lists and 3 refusals" {
   var seen = Set<Text>()
   for seed in 0..100 { seen.add_all(compare(u64(seed), levels)) }
   expect seen.size == 7 + 3 + 3 + 3
+}
+
+test "the library agrees with the model on trials and changes of target" (seed: u64) {
+  _ = compare(seed, each(1..5), has_new_material: true)
+}
+
+test "the model's logs reach adoptions, and their refusals for too few trials and no spread" {
+  levels = each(1..5)
+  var seen = Set<Text>()
+  for seed in 0..100 {
+    seen.add_all(compare(u64(seed), levels, has_new_material: true))
+  }
+
+  expect seen.has("adopted") and seen.has("too few trials") and seen.has("no spread")
 }
