@@ -332,3 +332,68 @@ test "after an adoption, other materials keep their order and a new count goes l
     TrialCounts { level: "low", material: "L2", counted: 0, waiting: 1, lost: 0 },
   ]
 }
+
+table Move    | story: Str {
+  good        | "good"
+  low         | "low 5.1"
+  high        | "high 15.1"
+  warning     | "warn"
+  failure     | "fail"
+  measure     | "S"
+  recalibrate | "recalibrate"
+  lot_a       | "lot A"
+  lot_b       | "lot B"
+  supply      | "target low mean 5.1 sd 0.2"
+  low_trial   | "trial low L2 5"
+  wild_trial  | "trial low L2 99"
+  high_trial  | "trial high H2 15"
+}
+
+// Each sample gets a name of its own, and a lot that's already in use is passed over.
+fn play(edit bench: Lab, move: Move, number: Int) {
+  story = if move == :measure { "S{number}" } else { "{move.story}" }
+  replay(edit bench, story_log(story)) catch error {
+    expect error.message.ends_with("already in use")
+  }
+}
+
+fn without_trials(printed: Str) -> List<Str> {
+  var kept = List<Str>(), is_inside = false
+  for line in printed.lines() {
+    if not line.starts_with("    ") { is_inside = line == "  Trials" }
+    if not is_inside { kept.push(line) }
+  }
+
+  kept
+}
+
+test "taking out the trials loses only the Trials section" (moves: List<Move>) {
+  var full = lab_after("good"), stripped = lab_after("good")
+  for number, move in moves {
+    play(edit full, move, number)
+    if not move.story.starts_with("trial") { play(edit stripped, move, number) }
+    expect without_trials(render(full)) == render(stripped).lines()
+  }
+}
+
+test "adopting the target that's in use changes nothing that follows" (
+  before: List<Move>,
+  later: List<Move>,
+) {
+  measured = twenty_trials("4.8", "5.2").replace("L2", "M")
+  var adopted = lab_after("good, {measured}, good", story_plan.replace("sd 0.2", "sd 0.205196"))
+  for number, move in before {
+    if move != :supply { play(edit adopted, move, number) }
+  }
+
+  var kept = copy adopted
+  adopted.record("glucose", :adoption("low", "M"))
+  for number, move in later {
+    play(edit adopted, move, before.size + number)
+    play(edit kept, move, before.size + number)
+  }
+
+  (one, other) = (adopted.assays["glucose"], kept.assays["glucose"])
+  expect one.controls == other.controls and one.lists() == other.lists()
+  expect one.status() == other.status() and next_steps(one) == next_steps(other)
+}

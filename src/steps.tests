@@ -1,6 +1,7 @@
 import ./assay { Event }
 import ./helpers { high, low, replay, sample }
 import ./plan_file
+import ./rules { Amount, Target }
 
 const pass_low: Step = :pass_control("low")
 const pass_high: Step = :pass_control("high")
@@ -74,6 +75,9 @@ type Action =
   | recalibrate
   | new_lot
   | lot(u8)
+  | trial(u8)
+  | adopt(u8)
+  | supply(u8)
 
 fn events_for(action: Action, name: Str, count: LevelCount) -> List<Event> {
   match action {
@@ -85,6 +89,12 @@ fn events_for(action: Action, name: Str, count: LevelCount) -> List<Event> {
     :recalibrate => [:recalibration]
     :new_lot => [:lot_change(name)]
     :lot(number) => [:lot_change("L{number % 3}")]
+    :trial(level) => [:trial("{level % count}", name, 1)]
+    :adopt(level) => {
+      measured = List.filled_by(20, at => Event.trial("{level % count}", name, Amount(at % 3 - 1)))
+      measured + good_round(count) + [Event.adoption("{level % count}", name)]
+    }
+    :supply(level) => [:supplied_target("{level % count}", Target { mean: 1, sd: 2 })]
   }
 }
 
@@ -97,7 +107,8 @@ fn followed(start: Assay, steps: [Step], by_recalibrating: Bool) -> Assay {
         if subject.lot is none { subject.record(:lot_change("in use")) }
         subject.record(:lot_change("unused"))
       }
-      :pass_control(level) => subject.record(:control(level, 0))
+      :pass_control(level) =>
+        subject.record(:control(level, subject.target(level)?.mean else panic("it's a level")))
       :rerun(names) => for name in names { subject.record(sample(name)) }
     }
   }
@@ -112,7 +123,7 @@ test "from anywhere, following the steps releases every sample" (
   var start = with_levels(count, [])
   for index, action in actions {
     for event in events_for(action, "{index}", count) {
-      start.record(event) catch :same_lot(_) {}
+      start.record(event) catch refusal { expect refusal is :same_lot(_) | :too_few_trials(_, _) }
     }
   }
 
