@@ -312,6 +312,43 @@ pub fn Assay.record(edit self, event: Event) fails Refusal {
     }
   }
 
+  // No adopted target owes anything to a trial that accepted controls don't lie on both sides of.
+  claim if succeeds and event is :adoption(name, material) {
+    every trial in (old self).counted_trials(name, material) {
+      every level in 0..@plan.levels.size {
+        timeline.is_accepted_before(@timeline.marks, level, trial.position)
+          and timeline.is_accepted_after(@timeline.marks, level, trial.position)
+      }
+    }
+  }
+
+  // A trial joins its own material at the newest position, and an adoption uses up its material.
+  claim if succeeds and event is :trial(level, name, value) {
+    @has_added(old self, level, name, value)
+  }
+
+  claim if succeeds and event is :adoption(level, name) { not @materials.has(key_of(level, name)) }
+  claim every key: MaterialKey {
+    (event is :trial(level, name, _) | :adoption(level, name) and key == key_of(level, name))
+      or @materials.get(key) == (old @materials).get(key)
+  }
+
+  // What was released or counted stays so, and so does what was lost.
+  claim @timeline.settled.starts_with(old @timeline.settled)
+
+  // No trial or change of target corrects a failure or wipes out a pattern.
+  claim if event is :trial(_, _, _) | :adoption(_, _) | :supplied_target(_, _) {
+    identical(@chart, old @chart) and @timeline.needs_correction == old @timeline.needs_correction
+  }
+
+  // A trial or an adoption changes no status and no sample, and a supplied target stops the assay.
+  claim if event is :trial(_, _, _) | :adoption(_, _) {
+    @status() == (old self).status()
+      and every name: Text { @sample(name) == (old self).sample(name) }
+  }
+
+  claim if succeeds and event is :supplied_target(_, _) { @status() == :stopped }
+
   // The timeline is told exactly what happened, so its claims hold of the real events.
   claim if succeeds and event is not :adoption(_, _) {
     @timeline.marks.last() is some(mark)
@@ -359,16 +396,31 @@ spec fn Assay.has_changed(
     and change.source == source
 }
 
-// The values of the material's trials that a sample's release would vouch for.
-spec fn Assay.counted(self, level: Str, name: Str) -> [Amount] {
+spec fn Assay.unused_trials(self, level: Str, name: Str) -> [Trial] {
   material = @materials.get(key_of(level, name)) else return []
   material.trials
-    .filter(trial => @timeline.standing(trial.position) == :released)
-    .map(trial => trial.value)
+}
+
+spec fn Assay.has_added(self, before: Assay, level: Str, name: Str, value: Amount) -> Bool {
+  opaque
+
+  @unused_trials(level, name)
+    == before.unused_trials(level, name) + [Trial { value, position: before.timeline.marks.size }]
+}
+
+// Those in whose place a sample would have been released.
+spec fn Assay.counted_trials(self, level: Str, name: Str) -> [Trial] {
+  @unused_trials(level, name).filter(trial => @timeline.standing(trial.position) == :released)
+}
+
+spec fn Assay.counted_values(self, level: Str, name: Str) -> [Amount] {
+  @counted_trials(level, name).map(trial => trial.value)
 }
 
 spec fn Assay.can_adopt(self, level: Str, name: Str) -> Bool {
-  values = @counted(level, name)
+  opaque
+
+  values = @counted_values(level, name)
   @has_level(level)
     and values.size >= 20
     and statistics.sd_is_at_least(values, 1)
@@ -377,7 +429,9 @@ spec fn Assay.can_adopt(self, level: Str, name: Str) -> Bool {
 
 // The level's new target is the mean and SD of the trials that were counted before.
 spec fn Assay.has_adopted(self, before: Assay, level: Str, name: Str) -> Bool {
-  values = before.counted(level, name)
+  opaque
+
+  values = before.counted_values(level, name)
   @target_changes.last() is some(change)
     and @has_changed(before.target_changes, level, change.target, change.source)
     and statistics.is_mean_of(values, change.target.mean)
@@ -432,6 +486,21 @@ fn Assay.measure_control(edit self, name: Str, value: Amount) fails Refusal {
     }
   }
 
+  claim if succeeds and @controls.last() is some(control) {
+    every rule in @plan.rules {
+      if rule.pattern is :shift(shift) and @has_run(name, shift.count, shift.limit) {
+        control.judgment.verdict != :accepted
+          and (rule.severity == :warn or @timeline.needs_correction)
+      }
+    }
+  }
+
+  claim if succeeds {
+    @timeline.marks.last() is some(mark)
+      and @timeline.marks == old @timeline.marks + [mark]
+      and @is_mark_of(:control(name, value), mark)
+  }
+
   level = @level_named(name)
   reading = Reading { value, target: @targets[level] }
   judgment = @chart.add(level, reading, @plan.rules)
@@ -446,6 +515,10 @@ fn Assay.measure_control(edit self, name: Str, value: Amount) fails Refusal {
 }
 
 fn Assay.measure_sample(edit self, name: Str, value: Str) fails Refusal {
+  claim every other: Text {
+    other == name or @measurements.get(other) == (old @measurements).get(other)
+  }
+
   // Otherwise a mistyped name would silently replace another sample's good result.
   if @sample(name) is some(earlier) and earlier.standing is not :rerun(_) {
     fail :already_measured(name)
@@ -456,6 +529,14 @@ fn Assay.measure_sample(edit self, name: Str, value: Str) fails Refusal {
 }
 
 fn Assay.measure_trial(edit self, level: Str, name: Str, value: Amount) fails Refusal {
+  claim if succeeds { @has_added(old self, level, name, value) }
+  claim every key: MaterialKey {
+    key == key_of(level, name) or @materials.get(key) == (old @materials).get(key)
+  }
+
+  claim @status() == (old self).status()
+  claim every other: Text { @sample(other) == (old self).sample(other) }
+
   _ = @level_named(level)
   position = @timeline.marks.size
   @timeline.record(:sample)
@@ -467,21 +548,34 @@ fn Assay.measure_trial(edit self, level: Str, name: Str, value: Amount) fails Re
 }
 
 fn Assay.adopt(edit self, level_name: Str, name: Str) fails Refusal {
+  claim fails == not (old self).can_adopt(level_name, name)
+  claim if succeeds {
+    @has_adopted(old self, level_name, name) and not @materials.has(key_of(level_name, name))
+  }
+
+  claim every key: MaterialKey {
+    key == key_of(level_name, name) or @materials.get(key) == (old @materials).get(key)
+  }
+
   level = @level_named(level_name)
-  key = key_of(level_name, name)
-  material = @materials.get(key) else fail :too_few_trials(name, 0)
+  material = @materials.get(key_of(level_name, name)) else fail :too_few_trials(name, 0)
   values = material.counted_values(@timeline)
+  prove values == @counted_values(level_name, name)
   if values.size < trials_needed { fail :too_few_trials(material.name, values.size) }
 
   sd = statistics.sd(values) else fail :sd_too_large(material.name)
   deviation = Deviation.of(sd) else fail :zero_sd(material.name)
   target = Target { mean: statistics.mean(values), sd: deviation }
   @change_target(level, target, :trials(values.size, material.name))
-  @materials.swap_remove(key)
+  @materials.swap_remove(key_of(level_name, name))
 }
 
 // A change with no new lot is a recalibration.
 fn Assay.change_setup(edit self, new_lot: Text?) {
+  claim if old @timeline.needs_correction and new_lot is not none and old @lot is none {
+    @timeline.needs_correction
+  }
+
   had_new_failure = @timeline.has_new_failure
   if new_lot is some(lot) {
     @lot = lot

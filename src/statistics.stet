@@ -27,6 +27,8 @@ spec fn root_rounds_to_at_least(dividend: Int, divisor: Int, whole: Int) -> Bool
 
 // The exact SD, dividing by n - 1, rounds to this many units or more.
 pub spec fn sd_is_at_least(values: [Amount], units: Int) -> Bool {
+  opaque
+
   n = values.size
   root_rounds_to_at_least(squares_of(values, sum_of(values), n), n * n * (n - 1), units)
 }
@@ -54,9 +56,9 @@ pub fn mean(values: [Amount]) -> Amount {
 pub fn sd(values: [Amount]) -> Amount? {
   require values.size >= 2
 
-  claim match result {
-    some(rounded) => is_sd_of(values, rounded)
-    none => sd_is_at_least(values, Int.max_value() + 1)
+  claim (result is none) == sd_is_at_least(values, Int.max_value() + 1)
+  claim if result is some(rounded) {
+    is_sd_of(values, rounded) and (rounded > 0) == sd_is_at_least(values, 1)
   }
 
   count = values.size
@@ -76,13 +78,16 @@ pub fn sd(values: [Amount]) -> Amount? {
 // Returns the square root of `dividend / divisor`, with a half rounded up, or none if that's too
 // large for an Int.
 fn rounded_root(dividend: Integer, divisor: Integer) -> Int? {
+  require not divisor.negative
+
   spec top = dividend.value()
   spec bottom = divisor.value()
 
-  claim match result {
-    some(root) => root_rounds_to_at_least(top, bottom, root)
+  claim (result is none) == root_rounds_to_at_least(top, bottom, Int.max_value() + 1)
+  claim if result is some(root) { (root > 0) == root_rounds_to_at_least(top, bottom, 1) }
+  claim if result is some(root) {
+    root_rounds_to_at_least(top, bottom, root)
       and not root_rounds_to_at_least(top, bottom, root + 1)
-    none => root_rounds_to_at_least(top, bottom, Int.max_value() + 1)
   }
 
   // This bisects, since big's own square root isn't proved.

@@ -241,6 +241,10 @@ pub fn Timeline.record(edit self, mark: Mark) {
     }
   }
 
+  // A sample changes no check, and neither it nor a target corrects a failure.
+  claim if mark == :sample { @checks == old @checks }
+  claim if mark is :sample | :supplied_target { @needs_correction == old @needs_correction }
+
   // A new sample waits, unless the assay is stopped.
   claim if mark == :sample {
     @standing(old @marks.size)
