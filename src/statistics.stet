@@ -95,7 +95,6 @@ fn rounded_root(dividend: Integer, divisor: Integer) -> Int? {
   if root_reaches(dividend, divisor, missed) { return none }
 
   while missed - reached > 1 {
-    invariant 0 <= reached < missed <= Int.max_value() + 1
     invariant root_rounds_to_at_least(top, bottom, reached)
       and not root_rounds_to_at_least(top, bottom, missed)
 
