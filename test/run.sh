@@ -1,5 +1,5 @@
 #!/bin/sh
-# Tries the built program, $PROGRAM, on a very long log and on output that can't be written.
+# Tries the built program, $PROGRAM, on very long logs and on output that can't be written.
 set -eu
 
 scratch=$(mktemp -d)
@@ -42,6 +42,23 @@ awk 'BEGIN {
   print "lot a L1\ncontrol a low 10\ncontrol a high 50"
 }' | "$PROGRAM" plan > report
 [ "$(head -n 1 report)" = "a (lot L1): stopped" ] || { head -n 1 report; exit 1; }
+
+# While 100,000 materials stay on trial, 10,000 others are adopted, then one of 200,000 trials.
+awk 'BEGIN {
+  controls = "control a low 10\ncontrol a high 50"
+  print controls
+  for (i = 1; i <= 100000; i++) print "trial a high H" i, 50
+  for (material = 1; material <= 10001; material++) {
+    count = material <= 10000 ? 20 : 200000
+    for (i = 0; i < count; i++) print "trial a low L" material, 9 + 2 * (i % 2)
+    print controls "\nadopt a low L" material
+  }
+}' | "$PROGRAM" plan > report
+awk '$1 == "high" && $2 == "H" (kept + 1) && $3 == 1 { kept++ } $1 == "from" { changes++ }
+  END { print kept, changes }' report > counts
+echo "100000 10001" | diff - counts
+tail -n 1 report | tr -s ' ' > last
+echo " from control 20005 low mean 10 sd 1.000003 200000 trials of L10001" | diff - last
 
 if [ -w /dev/full ]; then
   code=0
