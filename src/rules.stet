@@ -143,6 +143,7 @@ fn ends_in_trend(series: [Reading], length: TrendLength) -> Bool {
   for at in 1..recent.size {
     if not recent[at - 1].rises_to(recent[at]) { rises = false }
     if not recent[at].rises_to(recent[at - 1]) { falls = false }
+    if not rises and not falls { return false }
   }
 
   rises or falls
