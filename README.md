@@ -7,8 +7,8 @@ results may be released and which must be rerun. It's a Stet library, with a sma
     tmp/standing demo/plan.txt demo/log.txt
 
 That prints [demo/report.txt](demo/report.txt): each assay's status, its three lists of samples, its
-failed and warned controls (numbered in the order that the assay measured them), and the steps
-needed to resume. With no log named, it reads standard input.
+failed and warned controls (numbered in the order that the assay measured them), any trials and
+changes of target, and the steps needed to resume. With no log named, it reads standard input.
 
 It exits with 0 once the report is printed, even if an assay is stopped. A mistake in either file
 gives its line number, no report and exit code 1. A wrong command line or an unreadable file gives
@@ -31,7 +31,7 @@ with any numbers:
 | `2of3-2s` | 2 of the last 3 are, including the latest | all levels, or one |
 | `10x` | 10 in a row are on the same side of the mean | all levels, or one |
 | `R-4s` | the latest and another in its round are more than 2 SD out on opposite sides | all levels |
-| `7T` | 7 in a row keep rising, or keep falling | one level |
+| `7T` | 7 in a row keep rising, or keep falling, in SDs from their means | one level |
 
 ## The log
 It has a line for each thing that happened, in order. In both files, a word that begins with `#`
@@ -50,8 +50,9 @@ and then the new one.
 
 ## How it decides
 A control is *accepted* if it breaks no rule at all, so one that draws a warning isn't. An assay is:
-- **stopped** at first, and after a failed control, a recalibration or a lot change, until every
-  level has been accepted again. On a failed lot, controls are judged but don't count.
+- **stopped** at first, and after a failed control, a recalibration, a lot change or a supplied
+  target, until every level has been accepted again. On a failed lot, controls are judged but don't
+  count.
 - **warned** if it isn't stopped, but some level's latest control broke a warning rule.
 - **trusted** otherwise.
 
@@ -63,7 +64,8 @@ used before. A change to a failed lot is recorded, and the assay then needs a co
 A sample is:
 - **released** once every level has been measured after it, with the latest of each accepted.
 - **to be rerun** if the assay was stopped when it was measured, or stops before its release. So run
-  controls *before* a routine recalibration or lot change too. Log a rerun under the same name.
+  controls *before* a routine recalibration, lot change or supplied target too. Log a rerun under
+  the same name.
 - **waiting** otherwise.
 
 A release is final, even if a pattern fails later. So without `warn 1-2s`, the first of two high
@@ -73,6 +75,28 @@ Measure every level before you repeat a warned one. A repeat takes its place in 
 other control, so a good one can hide a failure across levels. Low at +2.5 SD and then high at
 -2.5 SD breaks `R-4s`, but with a good repeat of low between them, both are only warnings. The same
 goes for `2-2s`.
+
+## New control material
+Three more lines move a level to new material, within the same log:
+
+    trial glucose low L2 5.4
+    adopt glucose low L2
+    target glucose low mean 5.5 sd 0.1
+
+- **trial** measures a material meant for that level. It's neither a control nor a sample, and
+  affects neither. It's *counted* when a sample in its place would be released, *waiting* while that
+  would wait, and *lost* if that would need a rerun. So run your usual controls around your trials.
+- **adopt** makes the mean and SD of the material's counted trials the level's target, and uses up
+  all of its trials. It's refused with fewer than 20 counted, or if the SD rounds to 0 or is too
+  large for a plan. It changes no status and no sample's standing.
+- **target** supplies a target directly, such as the maker's. That stops the assay until every level
+  has been accepted again, even if the numbers are unchanged.
+
+Either change holds for the level's later controls. Earlier ones keep their verdicts, and patterns
+carry on, with each control measured in SDs from its own target. Neither change is a correction.
+
+The report's Trials section counts the trials that aren't used up, and Target changes lists each
+change with the number of the assay's next control.
 
 ## The library
 [standing.stet](standing.stet) lists what it offers. It reads no files, and you can build a plan with
@@ -94,10 +118,21 @@ fn main() {
 }
 ```
 
+The events for new material are `:trial(level, material, value)`, `:adoption(level, material)` and
+`:supplied_target(level, target)`. An assay's `trials()` and `target_changes` are the report's two
+lists. `target(level)` is a level's present target, while `plan` keeps the original ones.
+
 ## How far to trust it
 Proved, for every plan, with any number of levels, and every order of events:
 - A released result has an accepted control of every level before it and after it, with no failed
-  control, lot change or recalibration in between. It's never changed or taken back.
+  control, lot change, recalibration or supplied target in between. It's never changed or taken
+  back.
+- An adopted target comes only from trials that have such controls on both sides. It's the exact
+  mean and SD of all the material's counted trials, rounded to 6 places. An adoption is refused just
+  for an unknown assay or level, or as above. It uses up that material's trials, and no others.
+- Each control is judged by the target that its level last changed to, or else the plan's. Each
+  change is listed once, in order. None corrects a failure or wipes out a pattern.
+- A trial or an adoption changes no status and no sample's standing, and adds no control.
 - Each kind of rule is broken exactly when the table above says, whatever its numbers. The rules
   start afresh only at the first correction after a failed control, and look back over every control
   since then.
@@ -128,11 +163,14 @@ Only tested:
 - Reading the plan, including that a rule's name, such as `10x`, gives the right kind and numbers.
 - Splitting a log into lines and words, recording every line in order, and accepting each good one.
 - That a name can't pass for another by its spaces, its invisible characters or how an accent was
-  typed in a file, nor a lot by its case. Letters that look alike, such as O and 0, aren't caught.
+  typed in a file, nor a lot or a material by its case. Letters that look alike, such as O and 0,
+  aren't caught.
 - The printed report, and the order of the samples in each list. A separate, slow model checks those,
   apart from the wording of steps and reasons, on random logs for one to four levels.
+- The counts, order and spelling in the list of trials, which that model checks too.
+- That taking the trials out of a whole log that adopts nothing loses only the Trials section.
 - That following the next steps, with good controls, releases every sample, for one to four levels.
-- The error messages and exit codes, logs of half a million samples and of 100,000 failed lots, and
-  using the library from another project.
+- The error messages and exit codes, logs of half a million samples or trials and of 100,000 failed
+  lots, and using the library from another project.
 
 [NOTES.md](NOTES.md) has the finer rules.
