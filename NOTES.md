@@ -1,7 +1,12 @@
 # Notes
 
 ## Open questions
-None.
+1. **Should a flag recall a released result?** The ticket for `flag` says that the sample moves to To
+   be rerun, and makes no exception for one that's released. But rule 5 says that a release is never
+   taken back, and the ticket doesn't name that rule. So here the flag is refused, with a message
+   that says the sample is already released. A spoiled sample has to be flagged before the controls
+   that would release it, and after that a new measurement needs a name of its own. The alternative
+   is to give rule 5 an exception, and then the report should probably show that the value went out.
 
 ## Rules that must always hold
 1. A result is released only when an accepted control of every level comes before it and after it,
@@ -22,6 +27,9 @@ None.
 10. No change of target alters an earlier verdict, takes back a release, corrects a failure or wipes
     out a pattern.
 11. Take the trials out of a log that adopts nothing, and its report loses only the Trials section.
+12. No number of good controls takes a flagged sample out of To be rerun. Only measuring it again
+    does.
+13. A flag changes no other sample, no trial, no verdict and no status, then or later.
 
 ## Other rules
 - A result that's measured under a warning is released by the next accepted controls.
@@ -43,11 +51,13 @@ None.
   spells them by their first trial that isn't used up, even if that one was lost.
 - Lots are told apart without regard to case, so A and a are one. Naming the lot in use is refused.
 - Measuring a waiting or released sample again is refused, so a replicate needs a name of its own.
+- A sample that's to be rerun keeps its first reason, through any flag, failure or change, until it's
+  measured again.
 - Other names are compared exactly, so S1 and s1 are two samples. A sample's name belongs to its
   assay, so S1 can be released for glucose and waiting for protein.
 - In a file, names are single words. Any kind of space ends a word, an accent is read the same
   however it was typed, and an invisible character in a word is refused.
-- A sample's value is any one word, and is printed as it was written.
+- A sample's value and a flag's reason are each any one word, and are printed as they were written.
 - Means, SDs and the values of controls and trials are read exactly, with up to 6 decimal places and
   a size of up to about 9 trillion. A rule's limit has up to 2 places. Anything more is refused, and
   never rounded. An adopted SD has the same limit on its size.
