@@ -16,6 +16,7 @@ pub type Event =
   | trial(level: Text, material: Text, value: Amount)
   | adoption(level: Text, material: Text)
   | supplied_target(level: Text, target: Target)
+  | flag(sample: Text, reason: Text)
 
 const trials_needed = 20
 
@@ -26,6 +27,8 @@ pub type Refusal =
   | too_few_trials(material: Text, counted: Int)
   | zero_sd(material: Text)
   | sd_too_large(material: Text)
+  | unknown_sample(Text)
+  | already_released(Text)
 
 pub Refusal is Shown {
   fn text(self) -> Text {
@@ -38,6 +41,8 @@ pub Refusal is Shown {
       :zero_sd(material) => "the SD of material {material}'s counted trials rounds to 0"
       :sd_too_large(material) =>
         "the SD of material {material}'s counted trials is too large for a plan"
+      :unknown_sample(name) => "the assay hasn't measured a sample named {name}"
+      :already_released(name) => "sample {name} is already released, and a release is final"
     }
   }
 }
@@ -49,8 +54,8 @@ pub type TargetSource = supplied | trials(count: Int, material: Text)
 // `first_control` is the number that the assay's next control took, counting from 1.
 pub data TargetChange { first_control: Int, level: Text, target: Target, source: TargetSource }
 
-// A sample's latest measurement, and its position on the timeline.
-pub data Measurement { value: Text, position: Size }
+// A sample's latest measurement, its position on the timeline and the reason for any flag on it.
+pub data Measurement { value: Text, position: Size, flag: Text? = none }
 
 pub data Sample { name: Text, value: Text, standing: Standing }
 
@@ -180,7 +185,13 @@ pub fn Assay.sample(self, name: Str) -> Sample? {
 }
 
 fn Assay.describe(self, name: Str, measurement: Measurement) -> Sample {
-  Sample { name, value: measurement.value, standing: @timeline.standing(measurement.position) }
+  Sample { name, value: measurement.value, standing: @standing(measurement) }
+}
+
+// A flag stands, whatever the controls go on to say about the measurement's position.
+fn Assay.standing(self, measurement: Measurement) -> Standing {
+  reason = measurement.flag else return @timeline.standing(measurement.position)
+  :rerun(:flagged(reason))
 }
 
 pub fn Assay.lists(self) -> Lists {
@@ -250,6 +261,7 @@ pub fn Assay.record(edit self, event: Event) fails Refusal {
       old @lot is some(in_use) and unicode.name_key(in_use) == unicode.name_key(lot)
     :recalibration => false
     :adoption(level, material) => not (old self).can_adopt(level, material)
+    :flag(name, _) => (old self).sample(name)?.standing is none | some(:released)
   }
 
   // No control is ever struck from the record, or judged again.
@@ -377,6 +389,7 @@ pub fn Assay.record(edit self, event: Event) fails Refusal {
       @change_target(@level_named(level), target, :supplied)
       @timeline.record(:supplied_target)
     }
+    :flag(name, reason) => @flag_sample(name, reason)
   }
 }
 
@@ -455,7 +468,7 @@ spec fn Assay.is_mark_of(self, event: Event, mark: Mark) -> Bool {
     :sample(_, _) | :trial(_, _, _) => mark == :sample
     :lot_change(lot) => mark is :lot_change(key) and key == unicode.name_key(lot)
     :recalibration => mark == :recalibration
-    :adoption(_, _) => false
+    :adoption(_, _) | :flag(_, _) => false
     :supplied_target(_, _) => mark == :supplied_target
   }
 }
@@ -526,6 +539,15 @@ fn Assay.measure_sample(edit self, name: Str, value: Str) fails Refusal {
 
   @measurements[name] = Measurement { value, position: @timeline.marks.size }
   @timeline.record(:sample)
+}
+
+fn Assay.flag_sample(edit self, name: Str, reason: Str) fails Refusal {
+  measurement = @measurements.get(name) else fail :unknown_sample(name)
+  match @standing(measurement) {
+    :released => fail :already_released(name)
+    :waiting => @measurements[name] = Measurement { ..measurement, flag: reason }
+    :rerun(_) => {}
+  }
 }
 
 fn Assay.measure_trial(edit self, level: Str, name: Str, value: Amount) fails Refusal {

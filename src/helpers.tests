@@ -48,10 +48,11 @@ fn log_lines(part: Str) -> Text {
     ["lot", lot] => "lot glucose {lot}"
     ["low" | "high", _] => "control glucose {part}"
     ["twenty"] => story_log(twenty_trials("5.4", "5.6"))
-    ["trial" | "adopt" | "target", ..] => {
+    ["trial" | "adopt" | "target" | "flag", ..] => {
       (kind, rest) = part.cut(' ')
       "{kind} glucose {rest else ""}"
     }
+    [_, _] => "sample glucose {part}"
     else => "sample glucose {part} 5.4"
   }
 }

@@ -42,6 +42,8 @@ spec fn describes(words: [Str], event: Event) -> Bool {
       and named == level
       and Amount.read(mean) == target.mean
       and Amount.read(sd) == target.sd
+    :flag(name, reason) =>
+      words is ["flag", _, named, written] and named == name and written == reason
   }
 }
 
@@ -54,6 +56,7 @@ fn parse_event(line: Line) -> Event {
     ["trial", _, level, material, value] => :trial(level, material, line.amount(value))
     ["adopt", _, level, material] => :adoption(level, material)
     ["target", _, level, "mean", mean, "sd", sd] => :supplied_target(level, line.target(mean, sd))
+    ["flag", _, name, reason] => :flag(name, reason)
     ["control", ..] => fail line.error("expected: control ASSAY LEVEL NUMBER")
     ["sample", ..] => fail line.error("expected: sample ASSAY NAME VALUE")
     ["lot", ..] => fail line.error("expected: lot ASSAY NAME")
@@ -61,6 +64,8 @@ fn parse_event(line: Line) -> Event {
     ["trial", ..] => fail line.error("expected: trial ASSAY LEVEL MATERIAL NUMBER")
     ["adopt", ..] => fail line.error("expected: adopt ASSAY LEVEL MATERIAL")
     ["target", ..] => fail line.error("expected: target ASSAY LEVEL mean NUMBER sd NUMBER")
-    else => fail line.error("expected control, sample, lot, recalibrate, trial, adopt or target")
+    ["flag", ..] => fail line.error("expected: flag ASSAY SAMPLE REASON")
+    else =>
+      fail line.error("expected control, sample, lot, recalibrate, trial, adopt, target or flag")
   }
 }

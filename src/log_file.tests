@@ -65,7 +65,7 @@ test "a line of the wrong shape is reported" {
   expect problem("lot a #12") == "line 1: expected: lot ASSAY NAME"
   expect problem("recalibrate") == "line 1: expected: recalibrate ASSAY"
   expect problem("contrl a mid 99")
-    == "line 1: expected control, sample, lot, recalibrate, trial, adopt or target"
+    == "line 1: expected control, sample, lot, recalibrate, trial, adopt, target or flag"
 }
 
 test "a trial needs a known level, a material and a number" {
@@ -97,6 +97,15 @@ test "a target is written as in the plan" {
   expect problem("target a mid mean 6.0000001 sd 1").starts_with("line 1: 6.0000001 isn't a number")
   expect problem("target c mid mean 6 sd 1") == "line 1: the plan has no assay named c"
   expect problem("target a low mean 6 sd 1") == "line 1: the assay has no control level named low"
+}
+
+test "a flag needs one word for its reason, and a sample that its own assay has measured" {
+  log = "sample a S1 1\n"
+  expect problem(log + each("flag", "flag a S1", "flag a S1 small clot", "flag a S1 #2"))
+    == "line 2: expected: flag ASSAY SAMPLE REASON"
+  expect problem(log + "flag c S1 clot") == "line 2: the plan has no assay named c"
+  expect problem(log + "flag b S1 clot") == "line 2: the assay hasn't measured a sample named S1"
+  expect problem(log + "flag a S1 clot  # It was a small one.") == "none"
 }
 
 test "a refused event is reported" {

@@ -48,11 +48,12 @@ fn sample_row(sample: Sample) -> List<Text> {
   row
 }
 
-table explain(reason: RerunReason) -> Str {
+table explain(reason: RerunReason) -> Text {
   :measured_while_stopped => "measured while the assay was stopped"
   :control_failed         => "a control failed while it was waiting"
   :setup_changed          => "the lot or calibration changed while it was waiting"
   :target_supplied        => "a target was supplied while it was waiting"
+  :flagged(word)          => "flagged: {word}"
 }
 
 fn control_rows(subject: Assay, verdict: Verdict) -> List<List<Text>> {

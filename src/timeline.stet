@@ -12,7 +12,14 @@ pub type Mark =
   | supplied_target
 
 pub type Status = trusted | warned | stopped
-pub type RerunReason = measured_while_stopped | control_failed | setup_changed | target_supplied
+
+pub type RerunReason =
+  | measured_while_stopped
+  | control_failed
+  | setup_changed
+  | target_supplied
+  | flagged(reason: Text)  // A flag is on one measurement, so the timeline never gives this reason.
+
 pub type Standing = released | waiting | rerun(RerunReason)
 
 // A level is unchecked until one of its controls is accepted, and then follows its latest control.

@@ -127,6 +127,60 @@ test "a material can't be adopted while its trials are waiting" with scenarios {
   })
 }
 
+test "one spoiled sample is rerun, while the rest of its batch is released" with scenarios {
+  story = "good, S1, S2, S3, flag S2 clot, good"
+  flagged = """
+    glucose: trusted
+      Released
+        S1  5.4
+        S3  5.4
+      To be rerun
+        S2  5.4  flagged: clot
+      Next steps
+        1. Rerun S2.
+        2. Pass the low control with no warning.
+        3. Pass the high control with no warning.
+
+    """
+  measured_again = """
+    glucose: trusted
+      Released
+        S1  5.4
+        S3  5.4
+      Waiting
+        S2  6.1
+      Next steps
+        1. Pass the low control with no warning.
+        2. Pass the high control with no warning.
+
+    """
+  released = """
+    glucose: trusted
+      Released
+        S1  5.4
+        S2  6.1
+        S3  5.4
+
+    """
+  (rest, report) = each(("", flagged), (", S2 6.1", measured_again), (", S2 6.1, good", released))
+  with_story_plan(() => {
+    expect run_command("plan", input: story_log(story + rest)) == CommandResult { stdout: report }
+  })
+}
+
+test "a flag that's refused gives its line, and no report" with scenarios {
+  (rest, message) = each(
+    ("flag s1 clot", "line 4: the assay hasn't measured a sample named s1"),
+    ("flag S1", "line 4: expected: flag ASSAY SAMPLE REASON"),
+    ("flag S1 small clot", "line 4: expected: flag ASSAY SAMPLE REASON"),
+    ("good, flag S1 clot", "line 6: sample S1 is already released, and a release is final"),
+  )
+  with_story_plan(() => {
+    expect run_command("plan", input: story_log("good, S1, {rest}"))
+      == CommandResult { exit_code: 1, stderr: "standing: standard input: {message}\n" }
+  })
+}
+
 test "nothing is released from a log with a mistake in it" with scenarios {
   with_demo(() => {
     expect run_command("plan", input: demo_log + "control glucos low 9") == CommandResult {
