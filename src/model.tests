@@ -45,6 +45,7 @@ type Entry =
   | trials(level: Int, material: Text, values: List<Int>)
   | adopt(level: Int, material: Text)
   | supply(level: Int, aim: Aim)
+  | flag(name: Text, reason: Text)
 
 fn is_failure(entry: Entry) -> Bool {
   entry is :control(_, _, broken) and broken.any(rule => rule is "1-3s" | "2-2s" | "R-4s" | "5x")
@@ -163,6 +164,29 @@ fn list_of(history: [Entry], levels: Int, position: Int) -> Text {
   "waiting"
 }
 
+// The reason of the flag that took the sample at this position out of waiting, if one did.
+fn flag_on(history: [Entry], levels: Int, position: Int) -> Text? {
+  for at in position + 1..history.size {
+    if history[at] is :flag(name, reason) and history[position] == :sample(name) {
+      return if list_of(history[..at], levels, position) == "waiting" { reason } else { none }
+    }
+  }
+
+  none
+}
+
+fn sample_list(history: [Entry], levels: Int, position: Int) -> Text {
+  if flag_on(history, levels, position) is none {
+    list_of(history, levels, position)
+  } else {
+    "rerun"
+  }
+}
+
+fn last_measured(history: [Entry], name: Str) -> Int? {
+  history.find_last_where(past => past == :sample(name))
+}
+
 // A sample's value is the position at which it was measured, so a stale one would be noticed.
 fn listed(history: [Entry], levels: Int, list: Str) -> List<(Text, Text)> {
   var latest = Map<Text, Int>()
@@ -170,7 +194,9 @@ fn listed(history: [Entry], levels: Int, list: Str) -> List<(Text, Text)> {
     if entry is :sample(name) { latest[name] = position }
   }
 
-  latest.filter((_, at) => list_of(history, levels, at) == list).map((name, at) => (name, "{at}"))
+  latest
+    .filter((_, at) => sample_list(history, levels, at) == list)
+    .map((name, at) => (name, "{at}"))
 }
 
 fn lot_in_use(history: [Entry]) -> Text? {
@@ -245,8 +271,13 @@ fn refusal(history: [Entry], levels: Int, entry: Entry) -> Text? {
     if values.min() == values.max() { return "no spread" }
   }
 
-  :sample(_) = entry else return none
-  list = list_of(history, levels, try history.find_last_where(past => past == entry))
+  if entry is :flag(name, _) {
+    position = last_measured(history, name) else return "flag on no sample"
+    if sample_list(history, levels, position) == "released" { return "flag after release" }
+  }
+
+  :sample(name) = entry else return none
+  list = sample_list(history, levels, try last_measured(history, name))
   if list == "rerun" { none } else { "already {list}" }
 }
 
@@ -296,6 +327,18 @@ fn next_material_entry(edit rng: random.Rng, history: [Entry], levels: Int) -> E
   }
 }
 
+// Most flags are on a sample from one of the three lists.
+fn next_flag(edit rng: random.Rng, history: [Entry], levels: Int) -> Entry {
+  samples = listed(history, levels, ["waiting", "waiting", "released", "rerun"][rng.below(4)])
+  name = if rng.choice(samples) is some((known, _)) {
+    known
+  } else {
+    "S{rng.below(history.size + 1)}"
+  }
+
+  :flag(name, "reason-{history.size}")
+}
+
 fn log_lines(entry: Entry, position: Int) -> Text {
   match entry {
     :control(level, point, _) => "control a {level} {written(point.value)}"
@@ -306,6 +349,7 @@ fn log_lines(entry: Entry, position: Int) -> Text {
       values.map(value => "trial a {level} {material} {written(value)}").join("\n")
     :adopt(level, material) => "adopt a {level} {material}"
     :supply(level, aim) => "target a {level} mean {written(aim.mean)} sd {written(aim.sd)}"
+    :flag(name, reason) => "flag a {name} {reason}"
   }
 }
 
@@ -374,6 +418,13 @@ fn change_rows(history: [Entry], levels: Int) -> List<Text> {
   rows
 }
 
+fn flagged_rows(history: [Entry], levels: Int) -> List<Text> {
+  listed(history, levels, "rerun").filter_map(((name, value)) => {
+    reason = try flag_on(history, levels, try last_measured(history, name))
+    "{name} {value} flagged: {reason}"
+  })
+}
+
 fn check_report(printed: Str, history: [Entry], levels: Int) {
   lot = if lot_in_use(history) is some(name) { " (lot {name})" } else { "" }
   expect printed.lines()[0] == "a{lot}: {status(history, levels)}"
@@ -386,6 +437,11 @@ fn check_report(printed: Str, history: [Entry], levels: Int) {
       == listed(history, levels, list).map(((name, value)) => "{name} {value}")
   }
 
+  expect rows_under(printed, "To be rerun")
+      .filter(row => row[2] == "flagged:")
+      .map(row => row.join(" "))
+    == flagged_rows(history, levels)
+
   for (title, has_failed) in [("Failed controls", true), ("Warnings", false)] {
     expect rows_under(printed, title).map(row => row.join(" ")) == control_rows(history, has_failed)
   }
@@ -395,13 +451,20 @@ fn check_report(printed: Str, history: [Entry], levels: Int) {
     == change_rows(history, levels)
 }
 
-// Compares the two after each event, and returns the rules, statuses, lists, refusals and adoptions
-// that came up.
-fn compare(seed: u64, levels: Int, has_new_material: Bool = false) -> Set<Text> {
+// Compares the two after each event, and returns the rules, statuses, lists, refusals, adoptions
+// and flags that came up.
+fn compare(
+  seed: u64,
+  levels: Int,
+  has_new_material: Bool = false,
+  has_flags: Bool = false,
+) -> Set<Text> {
   var rng = random.new(seed), history = List<Entry>(), seen = Set<Text>()
   var bench = Lab.new(plan_file.parse(plan_text(levels)))
   while history.size < 60 {
-    entry = if has_new_material and rng.below(3) > 0 {
+    entry = if has_flags and rng.below(5) == 0 {
+      next_flag(edit rng, history, levels)
+    } else if has_new_material and rng.below(3) > 0 {
       next_material_entry(edit rng, history, levels)
     } else {
       next_entry(edit rng, history, levels)
@@ -412,6 +475,17 @@ fn compare(seed: u64, levels: Int, has_new_material: Bool = false) -> Set<Text> 
       expect log_file.replay(edit bench, line) fails LineError { .. }
       seen.add(reason)
     } else {
+      if entry is :flag(name, _) | :sample(name) and last_measured(history, name) is some(at) {
+        kind = if entry is :flag(_, _) { "flag" } else { "rerun" }
+        earlier = if flag_on(history, levels, at) is none {
+          list_of(history, levels, at)
+        } else {
+          "flagged"
+        }
+
+        if has_flags { seen.add("{kind} of {earlier}") }
+      }
+
       log_file.replay(edit bench, line)
       history.push(entry)
       if entry is :adopt(_, _) { seen.add("adopted") }
@@ -463,4 +537,17 @@ test "the model's logs reach adoptions, and their refusals for too few trials an
   }
 
   expect seen.has("adopted") and seen.has("too few trials") and seen.has("no spread")
+}
+
+test "the library agrees with the model on flags" (seed: u64) {
+  _ = compare(seed, each(1..5), has_new_material: each(false, true), has_flags: true)
+}
+
+test "the model's logs flag samples of every standing, and rerun flagged ones" {
+  levels = each(1..5)
+  var seen = Set<Text>()
+  for seed in 0..100 { seen.add_all(compare(u64(seed), levels, has_flags: true)) }
+  expect seen.has("flag of waiting") and seen.has("flag of rerun") and seen.has("flag of flagged")
+  expect seen.has("flag after release") and seen.has("flag on no sample")
+  expect seen.has("rerun of flagged")
 }
