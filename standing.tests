@@ -404,11 +404,21 @@ table Move    | story: Str {
   low_trial   | "trial low L2 5"
   wild_trial  | "trial low L2 99"
   high_trial  | "trial high H2 15"
+  flag        | "flag"
 }
 
-// Each sample gets a name of its own, and a lot that's already in use is passed over.
+// Each sample gets a name of its own, a flag goes on the oldest that's waiting, and a lot that's
+// already in use is passed over.
 fn play(edit bench: Lab, move: Move, number: Int) {
-  story = if move == :measure { "S{number}" } else { "{move.story}" }
+  story = match move {
+    :measure => "S{number}"
+    :flag => {
+      [oldest, ..] = bench.assays["glucose"].lists().waiting else return
+      "flag {oldest.name} clot"
+    }
+    else => "{move.story}"
+  }
+
   replay(edit bench, story_log(story)) catch error {
     expect error.message.ends_with("already in use")
   }
@@ -453,4 +463,28 @@ test "adopting the target that's in use changes nothing that follows" (
   (one, other) = (adopted.assays["glucose"], kept.assays["glucose"])
   expect one.controls == other.controls and one.lists() == other.lists()
   expect one.status() == other.status() and next_steps(one) == next_steps(other)
+}
+
+test "flagged samples stay flagged, and taking out the flags changes nothing else" (
+  moves: List<Move>,
+) {
+  var full = lab_after("good, A, B, flag A clot"), stripped = lab_after("good, A, B")
+  var flagged_names = Set<Text>.of(["A"])
+  for number, move in moves {
+    if move == :flag and full.assays["glucose"].lists().waiting is [oldest, ..] {
+      flagged_names.add(oldest.name)
+    }
+
+    play(edit full, move, number)
+    if move != :flag { play(edit stripped, move, number) }
+
+    (one, other) = (full.assays["glucose"], stripped.assays["glucose"])
+    expect one.status() == other.status() and one.controls == other.controls
+    expect one.trials() == other.trials()
+    lists = other.lists()
+    for sample in lists.released + lists.waiting + lists.rerun {
+      standing = if flagged_names.has(sample.name) { flagged("clot") } else { sample.standing }
+      expect one.sample(sample.name) == Sample { ..sample, standing }
+    }
+  }
 }

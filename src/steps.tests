@@ -65,7 +65,7 @@ test "a rerun needs every level on both sides of it" {
 
 type LevelCount = Int where 1 <= it <= 4
 
-// A number picks a level, or one of three lots that may be used again.
+// A number picks a level, one of three lots that may be used again, or a waiting sample.
 type Action =
   | good_round
   | good(u8)
@@ -78,8 +78,9 @@ type Action =
   | trial(u8)
   | adopt(u8)
   | supply(u8)
+  | flag(u8)
 
-fn events_for(action: Action, name: Str, count: LevelCount) -> List<Event> {
+fn events_for(action: Action, name: Str, count: LevelCount, subject: Assay) -> List<Event> {
   match action {
     :good_round => good_round(count)
     :good(level) => [:control("{level % count}", 0)]
@@ -95,6 +96,11 @@ fn events_for(action: Action, name: Str, count: LevelCount) -> List<Event> {
       measured + good_round(count) + [Event.adoption("{level % count}", name)]
     }
     :supply(level) => [:supplied_target("{level % count}", Target { mean: 1, sd: 2 })]
+    :flag(number) => {
+      waiting = subject.lists().waiting
+      if waiting.is_empty() { return [] }
+      [:flag(waiting[Int(number) % waiting.size].name, "clot")]
+    }
   }
 }
 
@@ -122,7 +128,7 @@ test "from anywhere, following the steps releases every sample" (
 ) {
   var start = with_levels(count, [])
   for index, action in actions {
-    for event in events_for(action, "{index}", count) {
+    for event in events_for(action, "{index}", count, start) {
       start.record(event) catch refusal { expect refusal is :same_lot(_) | :too_few_trials(_, _) }
     }
   }
