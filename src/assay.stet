@@ -165,8 +165,11 @@ fn Assay.level_named(self, name: Str) -> Size fails Refusal {
 pub fn Assay.sample(self, name: Str) -> Sample? {
   claim (result is none) == not @measurements.has(name)
   claim if @measurements.get(name) is some(latest) {
-    result == Sample { name, value: latest.value, standing: @timeline.standing(latest.position) }
+    result == Sample { name, value: latest.value, standing: @expected_standing(latest) }
   }
+
+  // No caller is told that a flagged measurement is released, or that it may yet be.
+  claim if @measurements.get(name)?.flag is not none { result?.standing is some(:rerun(_)) }
 
   // No caller is told that a result is released unless accepted controls lie on both sides of it.
   claim if result?.standing == :released and @measurements.get(name) is some(latest) {
@@ -182,6 +185,13 @@ pub fn Assay.sample(self, name: Str) -> Sample? {
   }
 
   @describe(name, try @measurements.get(name))
+}
+
+spec fn Assay.expected_standing(self, latest: Measurement) -> Standing {
+  match latest.flag {
+    some(reason) => :rerun(:flagged(reason))
+    none => @timeline.standing(latest.position)
+  }
 }
 
 fn Assay.describe(self, name: Str, measurement: Measurement) -> Sample {
@@ -218,7 +228,7 @@ pub fn Assay.lists(self) -> Lists {
 
   // No sample is missing from the list for its standing.
   claim every name, measurement in @measurements {
-    match @timeline.standing(measurement.position) {
+    match @expected_standing(measurement) {
       :released => result.released.any(listed => listed.name == name)
       :waiting => result.waiting.any(listed => listed.name == name)
       :rerun(_) => result.rerun.any(listed => listed.name == name)
@@ -304,15 +314,30 @@ pub fn Assay.record(edit self, event: Event) fails Refusal {
     }
   }
 
-  // A new measurement takes the newest position, so earlier controls can't release it.
+  // A new measurement takes the newest position, so earlier controls can't release it. It has no
+  // flag.
   claim if succeeds and event is :sample(name, value) {
-    @measurements.get(name) == Measurement { value, position: old @timeline.marks.size }
+    @measurements.get(name) == Measurement { value, position: old @timeline.marks.size, flag: none }
   }
 
-  // No other sample appears, or moves to another place among the controls.
+  // No other sample appears, gains or loses a flag, or moves to another place among the controls.
   claim every name: Text {
-    (event is :sample(measured, _) and measured == name)
+    (event is :sample(named, _) | :flag(named, _) and named == name)
       or @measurements.get(name) == (old @measurements).get(name)
+  }
+
+  // A flag sends a waiting sample for a rerun, with its value and this reason.
+  claim if event is :flag(name, reason) and (old self).sample(name) is some(before) {
+    if before.standing == :waiting {
+      @sample(name) == Sample { ..before, standing: :rerun(:flagged(reason)) }
+    }
+  }
+
+  // It changes no other sample, and no trial, verdict or status. Nor does it move its own.
+  claim if event is :flag(name, _) {
+    @has_only_flagged(old self, name)
+      and @status() == (old self).status()
+      and every other: Text { other == name or @sample(other) == (old self).sample(other) }
   }
 
   // A change of target is listed as it happened, and nothing else alters that list.
@@ -362,7 +387,7 @@ pub fn Assay.record(edit self, event: Event) fails Refusal {
   claim if succeeds and event is :supplied_target(_, _) { @status() == :stopped }
 
   // The timeline is told exactly what happened, so its claims hold of the real events.
-  claim if succeeds and event is not :adoption(_, _) {
+  claim if succeeds and event is not :adoption(_, _) | :flag(_, _) {
     @timeline.marks.last() is some(mark)
       and @timeline.marks == old @timeline.marks + [mark]
       and @is_mark_of(event, mark)
@@ -407,6 +432,12 @@ spec fn Assay.has_changed(
     and change.level == level
     and change.target == target
     and change.source == source
+}
+
+// Apart from the other measurements, all that can differ is the flag on this one.
+spec fn Assay.has_only_flagged(self, before: Assay, name: Str) -> Bool {
+  identical(self, Assay { ..before, measurements: @measurements })
+    and @measurements.get(name)?.position == before.measurements.get(name)?.position
 }
 
 spec fn Assay.unused_trials(self, level: Str, name: Str) -> [Trial] {

@@ -70,7 +70,9 @@ spec fn due_controls(subject: Assay, count: Int) -> [Step] {
 spec fn holds_up(subject: Assay, level: Int) -> Bool {
   some(:accepted(at)) = subject.timeline.checks.get(level) else return true
   any _, latest in subject.measurements {
-    subject.timeline.standing(latest.position) == :waiting and latest.position > at
+    latest.flag is none
+      and subject.timeline.standing(latest.position) == :waiting
+      and latest.position > at
   }
 }
 
