@@ -60,6 +60,21 @@ echo "100000 10001" | diff - counts
 tail -n 1 report | tr -s ' ' > last
 echo " from control 20005 low mean 10 sd 1.000003 200000 trials of L10001" | diff - last
 
+# Half of 500,000 waiting samples are flagged, and half of those are rerun once the rest are out.
+awk 'BEGIN {
+  controls = "control a low 10\ncontrol a high 50"
+  print controls
+  for (i = 0; i < 500000; i++) print "sample a S" i, "first"
+  for (i = 0; i < 500000; i += 2) print "flag a S" i, "clot-" i
+  print controls
+  for (i = 0; i < 500000; i += 4) print "sample a S" i, "second"
+  print controls
+}' | "$PROGRAM" plan > report
+awk '!/^    / { title = $1; next } title == "Released" { released[$2]++ }
+  title == "To" && $3 == "flagged:" && $4 == "clot-" substr($1, 2) { flagged++ }
+  END { print released["first"], released["second"], flagged }' report > counts
+echo "250000 125000 125000" | diff - counts
+
 if [ -w /dev/full ]; then
   code=0
   "$PROGRAM" plan < /dev/null > /dev/full 2> error || code=$?
