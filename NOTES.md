@@ -1,12 +1,13 @@
 # Notes
 
 ## Open questions
-1. **Should a flag recall a released result?** The ticket for `flag` says that the sample moves to To
-   be rerun, and makes no exception for one that's released. But rule 5 says that a release is never
-   taken back, and the ticket doesn't name that rule. So here the flag is refused, with a message
-   that says the sample is already released. A spoiled sample has to be flagged before the controls
-   that would release it, and after that a new measurement needs a name of its own. The alternative
-   is to give rule 5 an exception, and then the report should probably show that the value went out.
+1. **Should a flag recall a released result?** The ticket for `flag` says that the sample moves to
+   To be rerun, and makes no exception for one that's released. But rule 5 says that a release is
+   never taken back, and the ticket doesn't name that rule. So here the flag is refused, with a
+   message that says the sample is already released. A spoiled sample has to be flagged before the
+   controls that would release it, and after that a new measurement needs a name of its own. The
+   alternative is to give rule 5 an exception, and then the report should probably show that the
+   value went out.
 
 ## Rules that must always hold
 1. A result is released only when an accepted control of every level comes before it and after it,
@@ -51,8 +52,8 @@
   spells them by their first trial that isn't used up, even if that one was lost.
 - Lots are told apart without regard to case, so A and a are one. Naming the lot in use is refused.
 - Measuring a waiting or released sample again is refused, so a replicate needs a name of its own.
-- A sample that's to be rerun keeps its first reason, through any flag, failure or change, until it's
-  measured again.
+- A sample that's to be rerun keeps its first reason, through any flag, failure or change, until
+  it's measured again.
 - Other names are compared exactly, so S1 and s1 are two samples. A sample's name belongs to its
   assay, so S1 can be released for glucose and waiting for protein.
 - In a file, names are single words. Any kind of space ends a word, an accent is read the same

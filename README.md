@@ -62,10 +62,11 @@ assay is recalibrated, on whichever lot, which clears all of its failed lots. So
 used before. A change to a failed lot is recorded, and the assay then needs a correction again.
 
 A sample is:
-- **released** once every level has been measured after it, with the latest of each accepted.
-- **to be rerun** if the assay was stopped when it was measured, or stops before its release. So run
-  controls *before* a routine recalibration, lot change or supplied target too. Log a rerun under
-  the same name.
+- **released** once every level has been measured after it, with the latest of each accepted, unless
+  it's to be rerun by then.
+- **to be rerun** if it's flagged, or if the assay was stopped when it was measured, or stops before
+  its release. So run controls *before* a routine recalibration, lot change or supplied target too.
+  Log a rerun under the same name.
 - **waiting** otherwise.
 
 A release is final, even if a pattern fails later. So without `warn 1-2s`, the first of two high
@@ -75,6 +76,18 @@ Measure every level before you repeat a warned one. A repeat takes its place in 
 other control, so a good one can hide a failure across levels. Low at +2.5 SD and then high at
 -2.5 SD breaks `R-4s`, but with a good repeat of low between them, both are only warnings. The same
 goes for `2-2s`.
+
+## A spoiled sample
+If the controls are fine and one measurement isn't, flag it, with any one word for the reason:
+
+    flag glucose S1 clot
+
+A waiting sample moves to To be rerun, as `flagged: clot`, and stays there until it's measured
+again. The new measurement has no flag. A sample that's already to be rerun keeps the reason that it
+has. A flag is allowed in any status, needs no correction and changes nothing else.
+
+**Flag a sample before the controls that would release it.** A release is final, so a flag on a
+released sample is refused. So is one on a name that the assay hasn't measured.
 
 ## New control material
 Three more lines move a level to new material, within the same log:
@@ -122,6 +135,9 @@ The events for new material are `:trial(level, material, value)`, `:adoption(lev
 `:supplied_target(level, target)`. An assay's `trials()` and `target_changes` are the report's two
 lists. `target(level)` is a level's present target, while `plan` keeps the original ones.
 
+The event for a spoiled sample is `:flag(sample, reason)`, and the sample's standing is then
+`:rerun(:flagged(reason))`.
+
 ## How far to trust it
 Proved, for every plan, with any number of levels, and every order of events:
 - A released result has an accepted control of every level before it and after it, with no failed
@@ -133,6 +149,11 @@ Proved, for every plan, with any number of levels, and every order of events:
 - Each control is judged by the target that its level last changed to, or else the plan's. Each
   change is listed once, in order. None corrects a failure or wipes out a pattern.
 - A trial or an adoption changes no status and no sample's standing, and adds no control.
+- A flag sends a waiting sample for a rerun, with its value and that reason, and leaves one that's
+  already to be rerun as it is. It's refused just for an unknown assay or sample, or a released one.
+  Recording it changes no other sample, no trial, no verdict and no status.
+- Only measuring a flagged sample again takes it out of To be rerun, and the new measurement has no
+  flag. No control is due on a flagged sample's account until its rerun.
 - Each kind of rule is broken exactly when the table above says, whatever its numbers. The rules
   start afresh only at the first correction after a failed control, and look back over every control
   since then.
@@ -166,11 +187,13 @@ Only tested:
   typed in a file, nor a lot or a material by its case. Letters that look alike, such as O and 0,
   aren't caught.
 - The printed report, and the order of the samples in each list. A separate, slow model checks those,
-  apart from the wording of steps and reasons, on random logs for one to four levels.
+  apart from the wording of steps and of reasons other than flags, on random logs for one to four
+  levels.
 - The counts, order and spelling in the list of trials, which that model checks too.
 - That taking the trials out of a whole log that adopts nothing loses only the Trials section.
+- That taking the flags out of a whole log changes no other sample, trial, verdict or status later.
 - That following the next steps, with good controls, releases every sample, for one to four levels.
-- The error messages and exit codes, logs of half a million samples or trials and of 100,000 failed
-  lots, and using the library from another project.
+- The error messages and exit codes, logs of half a million samples or trials, 250,000 flags and
+  100,000 failed lots, and using the library from another project.
 
 [NOTES.md](NOTES.md) has the finer rules.
