@@ -51,8 +51,8 @@ and then the new one.
 ## How it decides
 A control is *accepted* if it breaks no rule at all, so one that draws a warning isn't. An assay is:
 - **stopped** at first, and after a failed control, a recalibration, a lot change or a supplied
-  target, until every level has been accepted again. On a failed lot, controls are judged but don't
-  count.
+  target, until every level has been accepted again. On a failed lot, controls are judged and take
+  their place in patterns, but can't restart the assay.
 - **warned** if it isn't stopped, but some level's latest control broke a warning rule.
 - **trusted** otherwise.
 
@@ -139,56 +139,70 @@ The event for a spoiled sample is `:flag(sample, reason)`, and the sample's stan
 `:rerun(:flagged(reason))`.
 
 ## How far to trust it
-Proved, for every plan, with any number of levels, and every order of events:
+These rules are proved for every plan, with any number of levels, and every order of events.
+
+Samples:
 - A released result has an accepted control of every level before it and after it, with no failed
-  control, lot change, recalibration or supplied target in between. It's never changed or taken
-  back.
-- An adopted target comes only from trials that have such controls on both sides. It's the exact
-  mean and SD of all the material's counted trials, rounded to 6 places. An adoption is refused just
-  for an unknown assay or level, or as above. It uses up that material's trials, and no others.
-- Each control is judged by the target that its level last changed to, or else the plan's. Each
-  change is listed once, in order. None corrects a failure or wipes out a pattern.
-- A trial or an adoption changes no status and no sample's standing, and adds no control.
-- A flag sends a waiting sample for a rerun, with its value and that reason, and leaves one that's
-  already to be rerun as it is. It's refused just for an unknown assay or sample, or a released one.
-  Recording it changes no other sample, no trial, no verdict and no status.
-- Only measuring a flagged sample again takes it out of To be rerun, and the new measurement has no
-  flag. No control is due on a flagged sample's account until its rerun.
-- Each kind of rule is broken exactly when the table above says, whatever its numbers. The rules
-  start afresh only at the first correction after a failed control, and look back over every control
-  since then.
-- A control is accepted exactly when it breaks no rule, and fails exactly when it breaks a rejection
-  rule, which stops the assay. So under `2-2s` or `10x`, the second high control in a row or the
-  tenth on one side is never accepted.
-- No control is ever struck from the record or judged again. After a failure, no number of repeats
-  restarts the assay, and a suspect sample stays suspect until it's measured again.
+  control, lot change, recalibration or supplied target in between. Warnings may come in between.
+- A released result is never changed or taken back.
 - Once a control has failed on a lot, no result measured later on that lot is released unless the
   assay was recalibrated in between. That includes a failure from before the first lot was named.
+- Every sample is in exactly one list, once. Samples are told apart by their exact names.
+- A sample that's to be rerun stays that way, with the same reason, until it's measured again.
+- Each assay's status and each sample's list are just as "How it decides" says. So nothing is
+  stopped, held back or sent for a rerun without cause.
+
+Controls:
+- Each kind of rule is broken exactly when the table under "The plan" says, whatever its numbers.
+- The rules start afresh only at the first correction after a failed control. They look back over
+  every control since then, even those on a failed lot.
+- A control is accepted exactly when it breaks no rule. It fails exactly when it breaks a rejection
+  rule, and that stops the assay.
+- No control is ever struck from the record or judged again. After a failure, no number of repeats
+  restarts the assay.
 - The lot in use is the last one named. An assay needs a correction exactly when that lot has failed
   since the last recalibration.
-- An assay's status and each sample's standing are just as "How it decides" says. So nothing is
-  stopped, held back or sent for a rerun without cause.
-- Every sample is in exactly one list, once. Samples are told apart by their exact names.
-- The next steps are any correction that's needed, each level that's holding something up, and any
-  reruns with a round of controls after them. There are none exactly when the assay is trusted and
-  all its samples are released.
-- `Lab.record` gives the event to the named assay, once. It changes no other assay, and a refused
-  event changes nothing.
-- Recording a line of the log calls `Lab.record` with just what its words say, or else fails the
-  replay. The command makes no report after a replay that failed.
 
-The proofs start from a plan that has been read and a line's words, and stop at what the library
-returns. They cover the calls that return, and don't rule out a panic or running out of memory.
+Flags:
+- A flag sends a waiting sample for a rerun, with its value and the flag's reason. When it's
+  measured again, the new measurement has no flag.
+- A flag is refused only if the assay or the sample is unknown, or the sample is released.
+- Recording a flag changes no other sample, no trial, no verdict and no status.
+
+Trials and targets:
+- An adopted target is the exact mean and SD of all the material's counted trials, rounded to 6
+  places. Each of those trials has accepted controls on both sides, as a released result does.
+- An adoption uses up its material's trials, and no others. It's refused only for an unknown assay
+  or level, fewer than 20 counted trials, or an SD that rounds to 0 or is too large.
+- Recording a trial or an adoption changes no status and no sample, and adds no control.
+- Each control is judged by its level's latest target, which is the plan's until it's changed.
+- Each change of target is listed once, in order. None corrects a failure or wipes out a pattern.
+
+Next steps:
+- The steps begin with any correction that's needed. Then comes a control of each level that keeps
+  the assay from being trusted or a waiting sample from being released. Last come any reruns, with a
+  control of every level after them.
+- There are no steps exactly when the assay is trusted and all its samples are released. Trials may
+  still be waiting.
+
+The log:
+- A line is either recorded once, just as its words say, or reported as a mistake. After a mistake,
+  the command prints no report.
+- An event goes to the assay that it names, and changes no other. A refused event changes nothing.
+
+The proofs start from a plan that has been read and a line's words, and stop before the report is
+written. They don't rule out a crash, a call that never ends or running out of memory.
 
 Only tested:
 - Reading the plan, including that a rule's name, such as `10x`, gives the right kind and numbers.
 - Splitting a log into lines and words, recording every line in order, and accepting each good one.
 - That a name can't pass for another by its spaces, its invisible characters or how an accent was
-  typed in a file, nor a lot or a material by its case. Letters that look alike, such as O and 0,
+  typed in a file, nor a lot or a material by its case. Characters that look alike, such as O and 0,
   aren't caught.
-- The printed report, and the order of the samples in each list. A separate, slow model checks those,
-  apart from the wording of steps and of reasons other than flags, on random logs for one to four
-  levels.
+- Which trials belong to one material, including that different levels' trials are never pooled.
+- The printed report, and the order of the samples in each list. A separate, slow model checks those
+  on random logs, for one to four levels. It doesn't check how steps are worded, or any reason for a
+  rerun other than a flag.
 - The counts, order and spelling in the list of trials, which that model checks too.
 - That taking the trials out of a whole log that adopts nothing loses only the Trials section.
 - That taking the flags out of a whole log changes no other sample, trial, verdict or status later.
