@@ -46,3 +46,69 @@ README.md, and leave out the assay's name. "good" is low 5.0 and then high 15.0,
    reason, and not just one word. With 80 letters, a line break and `S7  1.0`, `render` prints
    `S7  1.0` as a row of its own, though there's no such sample. In a short reason the line break is
    replaced. The command can't be given such a reason.
+
+## 2027-01-08, at c04571a: one bug, in the library
+This looked where the review above didn't. Tried, on the built command unless it says otherwise:
+- Signals while reading or writing, a terminal, a named pipe, a reset socket, closed and
+  non-blocking streams, a limit on file size, and input or output that stalls for two minutes. Each
+  gave the whole report or didn't exit with 0.
+- 3,000 random logs for each of these, with no differences: the report is the same as before flags
+  (0ea0dd2) and before trials (2a4237f) if the log has none; columns line up, with wide names too;
+  two interleaved assays report as each does alone; and typing the printed steps back in leaves none.
+- 18,000 plans or logs with damaged bytes. Each gave a report, or a line number and exit code 1.
+- Every cased letter against its other cases, and every format character, in a name.
+- A million failures, targets or recalibrations, a 40 MB value and 50,000 adoptions, each in under
+  2 s. A million controls under `900of1000x` took 9 s.
+- The library from another project: events mixed with `replay`, going on after a mistake, a copied
+  lab, and the next steps after each of 5,000 batches (under 5 s in all).
+
+### Bugs
+1. **The same name is two samples if it's given once in a log and once in an event.** It takes an
+   accent typed as a letter and a mark, and a library caller who uses both `replay` and `record`.
+   The command isn't affected.
+
+   ```stet
+   name = "Re\u{301}my"
+   var bench = Lab.new(standing.parse_plans("assay g\nlevel low mean 5 sd 0.2\nreject 1-3s"))
+   standing.replay(edit bench, "control g low 5\nsample g {name} 5.4\n")
+   bench.record("g", :flag(name, "clot")) catch e { Console.print("{e}") }
+   bench.record("g", :sample(name, "6.1"))
+   bench.record("g", :control("low", 5))
+   Console.print(standing.render(bench))
+   ```
+
+   - **The right answer** is that the flag is accepted, and the only row is `Rémy  6.1`, under
+     Released, as it is with `name = "R\u{e9}my"`. The caller gave the very same bytes each time.
+     SPEC.md says that every sample is in exactly one list, and README.md that a flag is refused
+     only if the assay or the sample is unknown, or the sample is released.
+   - **The program** refuses the flag with `the assay hasn't measured a sample named Rémy`. It then
+     accepts the second measurement, and releases both `Rémy  5.4`, the clotted one, and `Rémy  6.1`.
+   - With no flag, nothing is refused at all. Replay low 5, Rémy 5.4, low 5.8, recalibrate, low 5,
+     and then record Rémy 6.1 and low 5. Rémy is under both Released and To be rerun, and the steps
+     still say to rerun it.
+   - It goes the other way too: a log can't flag that name if an event measured it. And an assay
+     with that name in `parse_plans` is unknown to `record`.
+
+### For the owner to decide
+These use the plan and the shorthand of the seven above, which are still open.
+
+8. **A pattern that spans two lots counts only against the second.** In lot A, good, S1, low 5.5,
+   lot B, low 5.5, `2-2s` fails lot B. Going back to lot A is then a correction, and the rules start
+   afresh. So lot A, low 5.5, good, S1, good releases S1, after three high controls in a row and no
+   recalibration. Should such a failure count against both lots?
+9. **A plan needn't limit how far out one control may be.** With `reject 2-2s R-4s 4-1s 10x` and no
+   `warn` line, take good, S1, low 5.0, high 99. The last control is 168 SD out and is accepted, so
+   S1 is released, and the report doesn't mention it. Should such a plan draw a warning?
+10. **A name that's used again replaces a sample that's to be rerun, and leaves no trace.** In good,
+    low 5.8, S1, S1 9.9, the only row is `S1  9.9`. If the second was another student's S1, the
+    first is in no list. While the assay is trusted, that slip is refused. Should the report mark
+    a sample that was measured again?
+11. **There are more ways for a failed lot to pass for a new one,** beside those in 6. In lot X,
+    low 5.8, lot Y, good, S1, good, S1 is released if X and Y are `kıt1` and `KIT1`, which differ
+    only by case in Turkish. So it is if Y is X followed by U+2800 or U+FFF9, which usually show as
+    nothing, though NOTES.md says that an invisible character is refused. A library caller's Y may
+    also be empty, or X followed by a zero-width space. Should the library check names as a file does?
+12. **More than accents are respelled in a file.** The value `10kΩ` with the ohm sign, U+2126, is
+    printed with U+03A9, though NOTES.md says "as they were written". Sample names that differ only
+    by U+FA19 and U+795E, two forms of a character in Japanese surnames, are one sample. So one can
+    replace the other, as in 10.
