@@ -31,7 +31,7 @@ pub const story_plan = """
 
 // Writes out the log for a story, such as "lot A, good, S1, fail".
 pub fn story_log(story: Str) -> Text {
-  story.split_text(", ").map(part => log_lines(part)).join("\n")
+  story.split_text(", ").map(part => "{log_lines(part)}\n").join("")
 }
 
 // The story of twenty trials of low L2, which read these two values in turn.
@@ -47,7 +47,7 @@ fn log_lines(part: Str) -> Text {
     ["recalibrate"] => "recalibrate glucose"
     ["lot", lot] => "lot glucose {lot}"
     ["low" | "high", _] => "control glucose {part}"
-    ["twenty"] => story_log(twenty_trials("5.4", "5.6"))
+    ["twenty"] => story_log(twenty_trials("5.4", "5.6")).trim_end()
     ["trial" | "adopt" | "target" | "flag", ..] => {
       (kind, rest) = part.cut(' ')
       "{kind} glucose {rest else ""}"

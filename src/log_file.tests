@@ -11,9 +11,10 @@ const two_assays = """
   reject 1-3s
   """
 
+// This ends the log's last line.
 fn replayed(log: Str) -> Lab {
   var bench = Lab.new(plan_file.parse(two_assays))
-  replay(edit bench, log)
+  replay(edit bench, "{log}\n")
   bench
 }
 
@@ -119,7 +120,7 @@ test "a refused event is reported" {
 test "a replay keeps the lines before a mistake, and none after it" {
   var bench = Lab.new(plan_file.parse(two_assays))
   mistake = each("control a mid 9,9", "control a low 10", "recalibrate a now")
-  expect replay(edit bench, "lot a A\n{mistake}\nlot a B") fails LineError { number: 2, .. }
+  expect replay(edit bench, "lot a A\n{mistake}\nlot a B\n") fails LineError { number: 2, .. }
   expect bench.assays["a"].lot == "A" and bench.assays["a"].controls.is_empty()
 }
 

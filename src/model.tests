@@ -470,7 +470,7 @@ fn compare(
       next_entry(edit rng, history, levels)
     }
 
-    line = log_lines(entry, history.size)
+    line = "{log_lines(entry, history.size)}\n"
     if refusal(history, levels, entry) is some(reason) {
       expect log_file.replay(edit bench, line) fails LineError { .. }
       seen.add(reason)

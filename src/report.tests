@@ -3,7 +3,7 @@ import ./plan_file
 
 fn report_for(plan_text: Str, log: Str) -> Text {
   var bench = Lab.new(plan_file.parse(plan_text))
-  log_file.replay(edit bench, log)
+  log_file.replay(edit bench, "{log}\n")
   render(bench)
 }
 

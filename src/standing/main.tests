@@ -19,7 +19,7 @@ test "the demo is reported, from a file or from standard input" with scenarios {
 
 test "a result left waiting at a lot change is to be rerun" with scenarios {
   with_demo(() => {
-    expect run_command("plan", input: demo_log + "lot protein P-2").stdout.contains("""
+    expect run_command("plan", input: demo_log + "lot protein P-2\n").stdout.contains("""
       protein (lot P-2): stopped
         To be rerun
           S1  0.64  the lot or calibration changed while it was waiting
@@ -183,7 +183,7 @@ test "a flag that's refused gives its line, and no report" with scenarios {
 
 test "nothing is released from a log with a mistake in it" with scenarios {
   with_demo(() => {
-    expect run_command("plan", input: demo_log + "control glucos low 9") == CommandResult {
+    expect run_command("plan", input: demo_log + "control glucos low 9\n") == CommandResult {
       exit_code: 1,
       stderr: "standing: standard input: line 17: the plan has no assay named glucos\n",
     }
