@@ -390,6 +390,14 @@ test "a flag is refused for a sample that's released or unknown, and changes not
   expect render(bench) == before
 }
 
+test "a log that's cut off in its last event keeps the lines before it, and releases nothing" {
+  var bench = Lab.new(parse_plans(story_plan))
+  log = story_log("good, S1, high 15.0") + "control glucose low " + each("5.", "5.8")
+  expect replay(edit bench, log) fails LineError { number: 5, .. }
+  expect bench.assays["glucose"].controls.size == 3
+  expect standing_of(bench.assays["glucose"], "S1") == :waiting
+}
+
 table Move    | story: Str {
   good        | "good"
   low         | "low 5.1"

@@ -190,6 +190,33 @@ test "nothing is released from a log with a mistake in it" with scenarios {
   })
 }
 
+test "there's no report from a log that's cut off in its last event" with scenarios {
+  log = story_log("good, S1, high 15.0") + "control glucose low " + each("5.", "5.8", "5.8\r")
+  with_story_plan(() => {
+    expect run_command("plan", input: log) == CommandResult {
+      exit_code: 1,
+      stderr: "standing: standard input: line 5: the log may be cut off, "
+        + "since this line has no ending. If it's complete, end the line\n",
+    }
+  })
+}
+
+test "a log is whole once its last event's line has ended" with scenarios {
+  log = story_log("good, S1, high 15.0") + "control glucose low 5.8" + each("\n", "\r\n")
+  with_story_plan(() => {
+    ran = run_command("plan", input: log + each("", "# the end", " \t"))
+    expect ran.exit_code == 0 and ran.stdout.contains("  To be rerun\n    S1  5.4  ")
+  })
+}
+
+test "an empty log, and a plan whose last line has no ending, are read" with scenarios {
+  expect not story_plan.ends_with("\n")
+  with_story_plan(() => {
+    ran = run_command("plan", input: "")
+    expect ran.exit_code == 0 and ran.stdout.starts_with("glucose: stopped\n")
+  })
+}
+
 test "the file that's at fault is named" with scenarios {
   with_demo(() => {
     expect run_command("log plan")
