@@ -1,6 +1,7 @@
 import ./assay { Sample }
 import ./lab { RepeatedAssay }
 import ./plan_file
+import ./report
 
 const two_assays = """
   assay a
@@ -134,4 +135,42 @@ test "a released sample can't get into a second list under a name that looks the
   expect replayed(
     "control a mid 10\nsample a \u{c9}1 5\ncontrol a mid 10\nsample a {name} 7"
   ) fails LineError { number: 4, .. }
+}
+
+// A log can have these lines in any order. Each @ stands for the line's number.
+table Row     | text: Str                             | has_event: Bool {
+  good        | "control a mid 10"                    | true
+  failure     | "control a mid 100  # Tr\u{e8}s haut" | true
+  sample      | "  sample a R\u{e9}my-@ 5.45"         | true
+  flag        | "flag a S1 clotted"                   | true
+  lot         | "lot a \u{79d1}@"                     | true
+  recalibrate | "recalibrate a"                       | true
+  trial       | "trial a mid M 10.5"                  | true
+  target      | "target a mid mean 10 sd 1.5"         | true
+  comment     | " # control a mid 99"                 | false
+  blank       | " \t"                                 | false
+}
+
+test "wherever a log is cut, just its whole lines are recorded, and a part of an event is refused" (
+  rows: List<Row>,
+  is_from_windows: Bool,
+) {
+  var whole = "sample a S1 1\n"
+  for index, row in rows.first_items(8) {
+    number = index + 2
+    line = row.text.replace("@", "{number}") + if is_from_windows { "\r\n" } else { "\n" }
+    expected = report.render(replayed(whole))
+    for size in 0..line.size {
+      var bench = Lab.new(plan_file.parse(two_assays)), refusal: Text? = none
+      replay(edit bench, concat([whole, line.bytes[..size]])) catch error { refusal = "{error}" }
+      expect report.render(bench) == expected
+      if row.has_event and not line.bytes[..size].trim().is_empty() {
+        expect refusal?.starts_with("line {number}: the log may be cut off") == true
+      } else {
+        expect refusal is none
+      }
+    }
+
+    whole.add(line)
+  }
 }
