@@ -43,6 +43,10 @@ starts a comment.
     control glucose high 14.8
     sample glucose S1 5.4
 
+End every event's line, even the last. One with no line ending is a mistake, in the command and the
+library alike, since the log may be cut off. A last line that's blank or only a comment needs no
+ending, and nor does a plan's. **A log that's cut exactly between lines can't be noticed.**
+
 Name each assay's lot at the start, since a log can't show whether its first named lot is new. A
 late first `lot` line sends waiting results for a rerun, like any other. And an uncorrected failure
 before it counts against the lot that it names, so if you really did change lots, log the old lot
@@ -196,6 +200,7 @@ written. They don't rule out a crash, a call that never ends or running out of m
 Only tested:
 - Reading the plan, including that a rule's name, such as `10x`, gives the right kind and numbers.
 - Splitting a log into lines and words, recording every line in order, and accepting each good one.
+- That a log whose last event has no line ending is refused, wherever in that line it's cut.
 - That a name can't pass for another by its spaces, its invisible characters or how an accent was
   typed in a file, nor a lot or a material by its case. Characters that look alike, such as O and 0,
   aren't caught.

@@ -58,6 +58,7 @@ pub type Refusal = assay.Refusal
 pub fn parse_plans(file: [u8]) -> List<Plan> fails LineError { plan_file.parse(file) }
 
 // Records each line of a log. If one is wrong or refused, only those before it are recorded.
+// A last event with no line ending is wrong, since the log may be cut off.
 pub fn replay(edit into: Lab, log: [u8]) fails LineError {
   claim if succeeds { log_file.replay(file: log) returned _ }
 

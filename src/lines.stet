@@ -22,11 +22,26 @@ pub fn Line.target(self, mean: Str, sd: Str) -> Target {
   Target { mean: @amount(mean), sd: deviation }
 }
 
-// Passes on each line that has words. A word that begins with # starts a comment.
-pub fn each_line(file: [u8], handle: fn(Line) fails LineError) {
+// Only in a log does a line with words need a line ending.
+pub type FileKind = plan | log
+
+// Passes on each line that has words.
+pub fn each_line(file: [u8], kind: FileKind, handle: fn(Line) fails LineError) {
+  ended_lines = file.count(byte => byte == '\n')
   var number = 0
   for bytes in (file.strip_prefix(byte_order_mark) else file).split('\n') {
     number += 1
+
+    // A part of an event can read as a whole one, as "5." does for 5.8. This comes before the other
+    // checks, since the cut may be inside a character.
+    if kind == :log and number > ended_lines and not words_of(bytes.utf8_lossy()).is_empty() {
+      fail LineError {
+        number,
+        message: "the log may be cut off, since this line has no ending. "
+          + "If it's complete, end the line",
+      }
+    }
+
     text = bytes.trim().utf8() else fail LineError { number, message: "the line isn't UTF-8" }
 
     // Names end up on a terminal, and a lone CR in a comment could hide the control after it.
@@ -36,14 +51,20 @@ pub fn each_line(file: [u8], handle: fn(Line) fails LineError) {
 
     // Otherwise one name could pass for two, by a no-break space or by how an accent was typed.
     composed = unicode.nfc(text)
-    var words = unicode.words(composed)
-    if words.find_where(word => word.starts_with("#")) is some(comment) { words.truncate(comment) }
+    words = words_of(composed)
     if words.is_empty() { continue }
 
     line = Line { number, words }
     line.check_visible()
     handle(line)
   }
+}
+
+// A word that begins with # starts a comment.
+fn words_of(text: Str) -> List<Str> {
+  var words = unicode.words(text)
+  if words.find_where(word => word.starts_with("#")) is some(comment) { words.truncate(comment) }
+  words
 }
 
 // An invisible character can't just be dropped, since a soft hyphen may stand for a minus sign.

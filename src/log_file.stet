@@ -4,12 +4,12 @@ import ./lab { Lab }
 import ./lines { Line, LineError }
 import ./rules { Amount }
 
-// Stops at the first line that's wrong or refused, since it may have been a failed control. The
-// lines before it stay recorded.
+// Stops at the first line that's wrong, refused or cut off, since it may have been a failed
+// control. The lines before it stay recorded.
 pub fn replay(edit into: Lab, file: [u8]) fails LineError {
   claim if succeeds { record_line never failed }
 
-  lines.each_line(file, line => record_line(edit into, line))
+  lines.each_line(file, :log, line => record_line(edit into, line))
 }
 
 fn record_line(edit into: Lab, line: Line) fails LineError {

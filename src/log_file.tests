@@ -137,6 +137,11 @@ test "a released sample can't get into a second list under a name that looks the
   ) fails LineError { number: 4, .. }
 }
 
+test "a lone CR can't hide an event in a last comment" {
+  var bench = Lab.new(plan_file.parse(two_assays))
+  expect replay(edit bench, "lot a A\n# note\rcontrol a mid 99") fails LineError { number: 2, .. }
+}
+
 // A log can have these lines in any order. Each @ stands for the line's number.
 table Row     | text: Str                             | has_event: Bool {
   good        | "control a mid 10"                    | true
