@@ -46,7 +46,7 @@ fn log_lines(part: Str) -> Text {
     ["warn"] => "control glucose low 5.5"
     ["recalibrate"] => "recalibrate glucose"
     ["lot", lot] => "lot glucose {lot}"
-    ["low" | "high", _] => "control glucose {part}"
+    ["low" | "mid" | "high", _] => "control glucose {part}"
     ["twenty"] => story_log(twenty_trials("5.4", "5.6")).trim_end()
     ["trial" | "adopt" | "target" | "flag", ..] => {
       (kind, rest) = part.cut(' ')

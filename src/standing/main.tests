@@ -62,6 +62,24 @@ test "an assay with no lot is told to name the one in use first" with scenarios 
   })
 }
 
+test "after a warning, the other level is to be measured first" with scenarios {
+  report = """
+    glucose: warned
+      Waiting
+        S1  5.4
+      Warnings
+        control 3  low  5.5  +2.50 SD  broke 1-2s
+      Next steps
+        1. Pass the high control with no warning.
+        2. Pass the low control with no warning.
+
+    """
+  with_story_plan(() => {
+    expect run_command("plan", input: story_log("good, S1, low 5.5"))
+      == CommandResult { stdout: report }
+  })
+}
+
 test "a supplied target sends waiting results for a rerun, and loses waiting trials"
     with scenarios {
   story = "good, S1, trial low L2 5.4, target low mean 6 sd 0.25, S2, low 6"
