@@ -7,6 +7,7 @@ import ./log_file
 import ./plan_file
 import ./report
 import ./rules { Amount }
+import ./steps { Step, next_steps }
 
 fn plan_text(levels: Int) -> Text {
   var text = "assay a\nwarn 1-2s 3T 2of3-1s\nreject 1-3s 2-2s R-4s 5x\n"
@@ -197,6 +198,26 @@ fn listed(history: [Entry], levels: Int, list: Str) -> List<(Text, Text)> {
   latest
     .filter((_, at) => sample_list(history, levels, at) == list)
     .map((name, at) => (name, "{at}"))
+}
+
+fn steps_after(history: [Entry], levels: Int) -> List<Step> {
+  round = numbers_below(levels).map(level => Step.pass_control("{level}"))
+  suspects = listed(history, levels, "rerun").map(((name, _)) => name)
+  reruns = if suspects.is_empty() { List<Step>() } else { [Step.rerun(suspects)] + round }
+  if is_on_failed_lot(history) { return [Step.correct] + round + reruns }
+
+  waiting = listed(history, levels, "waiting").map(((name, _)) => Entry.sample(name))
+  run = since_last(history, is_break)
+  var others = List<Step>(), warned = List<Step>()
+  for level, step in round {
+    match run.find_last_where(entry => entry is :control(measured, _, _) and measured == level) {
+      none => others.push(step)
+      some(at) if not is_accepted(run[at], level) => warned.push(step)
+      some(at) => if run[at..].any(entry => waiting.has(entry)) { others.push(step) }
+    }
+  }
+
+  others + warned + reruns
 }
 
 fn lot_in_use(history: [Entry]) -> Text? {
@@ -494,6 +515,7 @@ fn compare(
     actual = bench.assays["a"]
     expect actual.lot == lot_in_use(history)
     expect actual.status().name == status(history, levels)
+    expect next_steps(actual) == steps_after(history, levels)
     seen.add(status(history, levels))
     if entry is :control(_, _, broken) {
       expect actual.controls[actual.controls.size - 1].judgment.broken.map(rule => rule.name)

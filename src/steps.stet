@@ -11,9 +11,13 @@ pub type Step =
 
 // Returns the steps in the order in which to take them. There are none if all is well.
 pub fn next_steps(subject: Assay) -> List<Step> {
-  // Any correction comes first, then the controls that are due, and then any reruns.
+  // Any correction comes first, then the controls that are due, with the warned levels last, and
+  // then any reruns.
   claim result
-    == correction(subject) + due_controls(subject, subject.plan.levels.size) + reruns(subject)
+    == correction(subject)
+      + due_controls(subject, subject.plan.levels.size, late: false)
+      + due_controls(subject, subject.plan.levels.size, late: true)
+      + reruns(subject)
 
   // A lab is told that there's nothing to do only if that's so, and otherwise always has a step.
   claim result.is_empty()
@@ -30,7 +34,7 @@ pub fn next_steps(subject: Assay) -> List<Step> {
   }
 
   for index, level in subject.plan.levels {
-    invariant steps == correction(subject) + due_controls(subject, index)
+    invariant steps == correction(subject) + due_controls(subject, index, late: false)
 
     if is_due(subject.timeline.checks[index], newest_waiting) {
       steps.push(:pass_control(level.name))
@@ -55,15 +59,21 @@ spec fn correction(subject: Assay) -> [Step] {
   if subject.timeline.needs_correction { [:correct] } else { [] }
 }
 
-// A step for each of the first `count` levels that's holding something up.
-spec fn due_controls(subject: Assay, count: Int) -> [Step] {
+// A step for each of the first `count` levels that's holding something up, among either those that
+// go last or the others.
+spec fn due_controls(subject: Assay, count: Int, late: Bool) -> [Step] {
   claim if count <= subject.plan.levels.size {
-    result.is_empty() == every index in 0..count { not holds_up(subject, index) }
+    result.is_empty()
+      == every index in 0..count { not holds_up(subject, index) or goes_last(subject, index) != late }
   }
 
   level = subject.plan.levels.get(count - 1) else return []
-  due_controls(subject, count - 1)
-    + if holds_up(subject, count - 1) { [:pass_control(level.name)] } else { [] }
+  is_listed = holds_up(subject, count - 1) and goes_last(subject, count - 1) == late
+  due_controls(subject, count - 1, late) + if is_listed { [:pass_control(level.name)] } else { [] }
+}
+
+spec fn goes_last(subject: Assay, level: Int) -> Bool {
+  not subject.timeline.needs_correction and timeline.is_under_warning(subject.timeline.marks, level)
 }
 
 // The level keeps the assay from being trusted, or a waiting result from being released.

@@ -171,6 +171,14 @@ spec fn latest_if_accepted(marks: [Mark], level: Int) -> Int? {
   latest_if_accepted(marks[..marks.size - 1], level)
 }
 
+// The level's latest control drew a warning, and there's been no failure or change since.
+pub spec fn is_under_warning(marks: [Mark], level: Int) -> Bool {
+  last = marks.last() else return false
+  if interrupts(last) { return false }
+  if last is :control(measured, verdict) and measured == level { return verdict == :warned }
+  is_under_warning(marks[..marks.size - 1], level)
+}
+
 // Every level has been measured after this position, and the latest of each was accepted.
 spec fn is_confirmed(marks: [Mark], level_count: Int, position: Int) -> Bool {
   every level in 0..level_count {
