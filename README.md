@@ -81,6 +81,11 @@ other control, so a good one can hide a failure across levels. Low at +2.5 SD an
 -2.5 SD breaks `R-4s`, but with a good repeat of low between them, both are only warnings. The same
 goes for `2-2s`.
 
+So among the controls that are due, the next steps put warned levels last, with each group in the
+plan's order. A level is warned here if its latest control drew a warning, and no failed control, lot
+change, recalibration or supplied target has come since. While a correction is needed, and after a
+rerun, the controls are in the plan's order.
+
 ## A spoiled sample
 If the controls are fine and one measurement isn't, flag it, with any one word for the reason:
 
@@ -184,8 +189,8 @@ Trials and targets:
 
 Next steps:
 - The steps begin with any correction that's needed. Then comes a control of each level that keeps
-  the assay from being trusted or a waiting sample from being released. Last come any reruns, with a
-  control of every level after them.
+  the assay from being trusted or a waiting sample from being released, with warned levels last
+  unless a correction is needed. Last come any reruns, with a control of every level after them.
 - There are no steps exactly when the assay is trusted and all its samples are released. Trials may
   still be waiting.
 

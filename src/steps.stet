@@ -33,14 +33,21 @@ pub fn next_steps(subject: Assay) -> List<Step> {
     is_due(check, newest_waiting) == holds_up(subject, level)
   }
 
+  // A good repeat of a warned level could break up a pattern that the other levels would complete.
+  var warned = List<Step>()
   for index, level in subject.plan.levels {
     invariant steps == correction(subject) + due_controls(subject, index, late: false)
+    invariant warned == due_controls(subject, index, late: true)
 
-    if is_due(subject.timeline.checks[index], newest_waiting) {
+    if not is_due(subject.timeline.checks[index], newest_waiting) { continue }
+    if subject.timeline.has_warning[index] and not subject.timeline.needs_correction {
+      warned.push(:pass_control(level.name))
+    } else {
       steps.push(:pass_control(level.name))
     }
   }
 
+  steps.append(warned)
   if not lists.rerun.is_empty() {
     steps.push(:rerun(lists.rerun.map(sample => sample.name)))
     steps.extend(subject.plan.levels.map(level => Step.pass_control(level.name)))
@@ -63,8 +70,9 @@ spec fn correction(subject: Assay) -> [Step] {
 // go last or the others.
 spec fn due_controls(subject: Assay, count: Int, late: Bool) -> [Step] {
   claim if count <= subject.plan.levels.size {
-    result.is_empty()
-      == every index in 0..count { not holds_up(subject, index) or goes_last(subject, index) != late }
+    result.is_empty() == every index in 0..count {
+      not holds_up(subject, index) or goes_last(subject, index) != late
+    }
   }
 
   level = subject.plan.levels.get(count - 1) else return []

@@ -29,6 +29,11 @@ pub type Check = unchecked | warned | accepted(position: Size)
 pub type Timeline {
   pub readonly marks: List<Mark> = [],
   pub readonly checks: List<Check>,
+
+  // For each level, whether its latest control drew a warning, with no failure or change since. An
+  // unchecked level can have one too.
+  pub readonly has_warning: List<Bool>,
+
   pub readonly lot: Text? = none,  // The key of the last one named.
 
   // The lot in use has failed since the last recalibration.
@@ -99,6 +104,9 @@ pub type Timeline {
       :accepted(at) => latest_if_accepted(@marks, level) == at
     }
   }
+
+  claim @has_warning.size == @checks.size
+    and every level, is_warned in @has_warning { is_warned == is_under_warning(@marks, level) }
 
   // Nothing is left waiting once it's confirmed.
   claim not is_confirmed(@marks, @checks.size, @settled.size)
@@ -229,7 +237,10 @@ pub spec fn controls_before_correction(marks: [Mark]) -> Int {
 pub fn Timeline.new(level_count: Size) -> Timeline {
   require level_count > 0
 
-  Timeline { checks: List.filled(level_count, Check.unchecked) }
+  Timeline {
+    checks: List.filled(level_count, Check.unchecked),
+    has_warning: List.filled(level_count, false),
+  }
 }
 
 pub fn Timeline.status(self) -> Status {
@@ -316,6 +327,13 @@ pub fn Timeline.record(edit self, mark: Mark) {
       @checks[level] = :accepted(position)
       @settled.grow_to(confirmed_until(@checks), :released)
     }
+  }
+
+  match mark {
+    :sample => {}
+    :control(_, :rejected) | :recalibration | :lot_change(_) | :supplied_target =>
+      @has_warning.fill(false)
+    :control(level, verdict) => @has_warning[level] = verdict == :warned
   }
 
   @marks.push(mark)
