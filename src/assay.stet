@@ -1,6 +1,7 @@
 // One assay's record: its controls and their targets, its reagent lot, its samples and its trials.
 import unicode
 import ./chart { Chart, Judgment }
+import ./names
 import ./plan { Level, Plan }
 import ./rules { Amount, Deviation, Limit, Reading, Target }
 import ./statistics
@@ -78,6 +79,9 @@ pub type Assay {
   claim every _, measurement in @measurements {
     @timeline.marks.get(measurement.position) == :sample
   }
+
+  // No sample is on record under two spellings of its name.
+  claim every name, _ in @measurements { names.is_composed(name) }
 
   // A level's target is the one that it last changed to, or else the plan's.
   claim @targets.size == @plan.levels.size and every index, level in @plan.levels {

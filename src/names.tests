@@ -1,4 +1,6 @@
 // Tries names through each way into the library: files, plans that are built in code, and events.
+import random
+import unicode
 import ./assay { Event, Sample }
 import ./helpers { high, low, story_log, story_plan }
 import ./lab { Lab, RepeatedAssay }
@@ -6,7 +8,7 @@ import ./log_file
 import ./plan { Level, Plan }
 import ./plan_file
 import ./report
-import ./rules { Rule, Target }
+import ./rules { Amount, Rule, Target }
 
 const in_parts = "Re\u{301}my"
 const whole = "R\u{e9}my"
@@ -70,4 +72,100 @@ test "an event's value and reason keep their own spelling" {
   bench.record("glucose", :flag("S1", in_parts))
   expect bench.assays["glucose"].sample("S1")
     == Sample { name: "S1", value: in_parts, standing: :rerun(:flagged(in_parts)) }
+}
+
+// Ways to type the same three names. The first way is the one that's kept.
+const spellings: List<List<Text>> = [
+  ["\u{e9}", "e\u{301}", "e\u{341}"],
+  ["\u{1ec7}", "e\u{323}\u{302}", "e\u{302}\u{323}", "\u{ea}\u{323}", "\u{1eb9}\u{302}"],
+  ["\u{d55c}", "\u{d558}\u{11ab}", "\u{1112}\u{1161}\u{11ab}"],
+]
+
+fn any_spelling(edit rng: random.Rng, name: Size) -> Text {
+  spellings[name][rng.below(spellings[name].size)]
+}
+
+type Kind = good | failure | measure | flag | recalibrate | trials | adopt | supply
+
+// The events of this kind that name this level or sample, each with its line in a log.
+fn entries(kind: Kind, assay_name: Str, name: Str) -> List<(Event, Text)> {
+  both = "{assay_name} {name}"
+  match kind {
+    :good => [(:control(name, 0), "control {both} 0")]
+    :failure => [(:control(name, 9), "control {both} 9")]
+    :measure => [(:sample(name, "1"), "sample {both} 1")]
+    :flag => [(:flag(name, "clot"), "flag {both} clot")]
+    :recalibrate => [(:recalibration, "recalibrate {assay_name}")]
+    :trials => List.filled_by(
+      20,
+      at => (Event.trial(name, "M", Amount(at - 10)), "trial {both} M {at - 10}"),
+    )
+    :adopt => [(:adoption(name, "M"), "adopt {both} M")]
+    :supply => [(:supplied_target(name, unit), "target {both} mean 0 sd 1")]
+  }
+}
+
+fn problem_with_line(edit bench: Lab, line: Str) -> Text? {
+  log_file.replay(edit bench, "{line}\n") catch error { return error.message }
+  none
+}
+
+fn problem_with_event(edit bench: Lab, assay_name: Str, event: Event) -> Text? {
+  bench.record(assay_name, event) catch error { return "{error}" }
+  none
+}
+
+test "any mix of spellings, lines and events does just what a log in one spelling does" (
+  kinds: List<Kind>,
+  seed: u64,
+) {
+  var rng = random.new(seed)
+  kept = spellings.map(ways => ways[0])
+  levels = kept[..2].map(level => "level {level} mean 0 sd 1\n")
+  read = plan_file.parse("assay {kept[2]}\n{levels.join("")}reject 1-3s")[0]
+  typed_levels = [0, 1].map(name => Level { name: any_spelling(edit rng, name), target: unit })
+  built = Plan.new(any_spelling(edit rng, 2), typed_levels, read.rules)
+  expect built == read
+
+  var plain = Lab.new([read]), mixed = Lab.new([built])
+  for kind in kinds {
+    // A good round has both levels. The third name is no level's, so it's sometimes refused.
+    chosen: List<Int> = if kind == :good { [0, 1] } else { [rng.below(3)] }
+    for name in chosen {
+      assay_name = any_spelling(edit rng, 2)
+      plain_entries = entries(kind, kept[2], kept[name])
+      for at, (event, line) in entries(kind, assay_name, any_spelling(edit rng, name)) {
+        problem = if rng.below(3) == 0 {
+          problem_with_line(edit mixed, line)
+        } else {
+          problem_with_event(edit mixed, assay_name, event)
+        }
+
+        expect problem == problem_with_line(edit plain, plain_entries[at].1)
+      }
+    }
+
+    expect report.render(mixed) == report.render(plain)
+    (one, other) = (mixed.assays[kept[2]], plain.assays[kept[2]])
+    for ways in spellings {
+      for way in ways {
+        expect one.sample(way) == other.sample(ways[0]) and one.target(way) == other.target(ways[0])
+      }
+    }
+  }
+}
+
+test "every character that has parts names the same sample in a log and in an event" {
+  var bench = lab_after("good")
+  for code in 0..=0x10ffff {
+    char = Char.of(u32(code)) else continue
+    (joined, parts) = ("{code}-{char}", "{code}-{unicode.nfd("{char}")}")
+    if parts == joined or char.is_space() { continue }
+
+    log_file.replay(edit bench, "sample glucose {joined} 1\n")
+    expect bench.record("glucose", :sample(parts, "2")) fails assay.Refusal(:already_measured(_))
+    bench.record("glucose", :flag(joined, "clot"))
+  }
+
+  expect bench.assays["glucose"].lists().waiting.is_empty()
 }

@@ -1,4 +1,5 @@
 // What the lab supplies for each assay: its controls' targets, and its rules.
+import ./names
 import ./rules { Rule, Target }
 
 // One control material, such as the low or the high one.
@@ -10,6 +11,7 @@ pub type Plan {
   pub readonly rules: List<Rule>,
 } where levels.size > 0
   claim has_distinct_names(@levels)
+  claim names.is_composed(@name) and every level in @levels { names.is_composed(level.name) }
   claim @rules.any(rule => rule.severity == :reject)
 
 spec fn has_distinct_names(levels: [Level]) -> Bool {
@@ -43,14 +45,14 @@ pub fn Plan.new(name: Str, take levels: List<Level>, take rules: List<Rule>) -> 
 
   if levels.is_empty() { fail PlanError.no_levels }
 
-  var names = Set<Text>()
+  var taken = Set<Text>()
   for at, level in levels {
     invariant every seen: Text {
-      names.has(seen) == any earlier in 0..at { levels[earlier].name == seen }
+      taken.has(seen) == any earlier in 0..at { levels[earlier].name == seen }
     }
 
-    if names.has(level.name) { fail PlanError.repeated_level(level.name) }
-    names.add(level.name)
+    if taken.has(level.name) { fail PlanError.repeated_level(level.name) }
+    taken.add(level.name)
   }
 
   if not rules.any(rule => rule.severity == :reject) { fail PlanError.no_rejection_rule }
