@@ -31,6 +31,8 @@
 12. No number of good controls takes a flagged sample out of To be rerun. Only measuring it again
     does.
 13. A flag changes no other sample, no trial, no verdict and no status, then or later.
+14. No report comes from a log whose last event has no line ending.
+15. A name means the same sample in a log and in an event.
 
 ## Other rules
 - A result that's measured under a warning is released by the next accepted controls.
@@ -54,8 +56,7 @@
 - Measuring a waiting or released sample again is refused, so a replicate needs a name of its own.
 - A sample that's to be rerun keeps its first reason, through any flag, failure or change, until
   it's measured again.
-- Other names are compared exactly, so S1 and s1 are two samples. A sample's name belongs to its
-  assay, so S1 can be released for glucose and waiting for protein.
+- A sample's name belongs to its assay, so S1 can be released for glucose and waiting for protein.
 - In a file, names are single words. Any kind of space ends a word, an accent is read the same
   however it was typed, and an invisible character in a word is refused.
 - A sample's value and a flag's reason are each any one word, and are printed as they were written.

@@ -52,6 +52,13 @@ late first `lot` line sends waiting results for a rerun, like any other. And an 
 before it counts against the lot that it names, so if you really did change lots, log the old lot
 and then the new one.
 
+## Names
+An assay, a level or a sample has the same name however its accents are typed: in a file, in a plan
+that's built in code, in an event, and when you ask an assay for a sample or a target. The spelling
+that's kept is the composed one (Unicode's NFC), so e followed by U+0301 becomes é, U+00E9. Reports,
+plans and lists all have that spelling. So do the keys of a lab's `assays`, which is a plain map, so
+look an assay up by its plan's `name`. Case and spaces count, so S1 and s1 are two samples.
+
 ## How it decides
 A control is *accepted* if it breaks no rule at all, so one that draws a warning isn't. An assay is:
 - **stopped** at first, and after a failed control, a recalibration, a lot change or a supplied
@@ -156,7 +163,8 @@ Samples:
 - A released result is never changed or taken back.
 - Once a control has failed on a lot, no result measured later on that lot is released unless the
   assay was recalibrated in between. That includes a failure from before the first lot was named.
-- Every sample is in exactly one list, once. Samples are told apart by their exact names.
+- Every sample is in exactly one list, once. Samples are told apart by the composed spellings of
+  their names, whether those come in a log or an event.
 - A sample that's to be rerun stays that way, with the same reason, until it's measured again.
 - Each assay's status and each sample's list are just as "How it decides" says. So nothing is
   stopped, held back or sent for a rerun without cause.
@@ -197,7 +205,8 @@ Next steps:
 The log:
 - A line is either recorded once, just as its words say, or reported as a mistake. After a mistake,
   the command prints no report.
-- An event goes to the assay that it names, and changes no other. A refused event changes nothing.
+- An event goes to the assay and the level or sample that it names, however their accents are typed,
+  and changes no other assay. A refused event changes nothing.
 
 The proofs start from a plan that has been read and a line's words, and stop before the report is
 written. They don't rule out a crash, a call that never ends or running out of memory.
@@ -206,8 +215,8 @@ Only tested:
 - Reading the plan, including that a rule's name, such as `10x`, gives the right kind and numbers.
 - Splitting a log into lines and words, recording every line in order, and accepting each good one.
 - That a log whose last event has no line ending is refused, wherever in that line it's cut.
-- That a name can't pass for another by its spaces, its invisible characters or how an accent was
-  typed in a file, nor a lot or a material by its case. Characters that look alike, such as O and 0,
+- That a name in a file can't pass for another by its spaces or its invisible characters, nor a lot
+  or a material by its case or how an accent was typed. Characters that look alike, such as O and 0,
   aren't caught.
 - Which trials belong to one material, including that different levels' trials are never pooled.
 - The printed report, and the order of the samples in each list. A separate, slow model checks those

@@ -19,6 +19,30 @@ pub type Event =
   | supplied_target(level: Text, target: Target)
   | flag(sample: Text, reason: Text)
 
+// Lots and materials are left as they're typed, since they're compared by their keys.
+fn Event.with_composed_names(self) -> Event {
+  claim result.level_or_sample() == @level_or_sample().map(name => names.composed(name))
+  claim if result.level_or_sample() == @level_or_sample() { result == self }
+
+  match self {
+    :control(level, value) => :control(names.composed(level), value)
+    :sample(name, value) => :sample(names.composed(name), value)
+    :lot_change(_) | :recalibration => self
+    :trial(level, material, value) => :trial(names.composed(level), material, value)
+    :adoption(level, material) => :adoption(names.composed(level), material)
+    :supplied_target(level, target) => :supplied_target(names.composed(level), target)
+    :flag(name, reason) => :flag(names.composed(name), reason)
+  }
+}
+
+spec fn Event.level_or_sample(self) -> Text? {
+  match self {
+    :control(name, _) | :trial(name, _, _) | :adoption(name, _) | :supplied_target(name, _) => name
+    :sample(name, _) | :flag(name, _) => name
+    :lot_change(_) | :recalibration => none
+  }
+}
+
 const trials_needed = 20
 
 pub type Refusal =
@@ -151,12 +175,12 @@ pub fn Assay.status(self) -> Status {
 // Returns the target by which the level's next control will be judged, or none for an unknown
 // level.
 pub fn Assay.target(self, name: Str) -> Target? {
-  claim (result is none) == not @has_level(name)
+  claim (result is none) == not @has_level(names.composed(name))
   claim every level in @plan.levels {
-    if level.name == name { result == latest_target(@target_changes, level) }
+    if level.name == names.composed(name) { result == latest_target(@target_changes, level) }
   }
 
-  @targets[@level_named(name) catch _ { return none }]
+  @targets[@level_named(names.composed(name)) catch _ { return none }]
 }
 
 spec fn Assay.has_level(self, name: Str) -> Bool { @plan.levels.any(level => level.name == name) }
@@ -167,16 +191,18 @@ fn Assay.level_named(self, name: Str) -> Size fails Refusal {
 
 // Returns none if the sample hasn't been measured.
 pub fn Assay.sample(self, name: Str) -> Sample? {
-  claim (result is none) == not @measurements.has(name)
-  claim if @measurements.get(name) is some(latest) {
-    result == Sample { name, value: latest.value, standing: @expected_standing(latest) }
+  spec key = names.composed(name)
+
+  claim (result is none) == not @measurements.has(key)
+  claim if @measurements.get(key) is some(latest) {
+    result == Sample { name: key, value: latest.value, standing: @expected_standing(latest) }
   }
 
   // No caller is told that a flagged measurement is released, or that it may yet be.
-  claim if @measurements.get(name)?.flag is not none { result?.standing is some(:rerun(_)) }
+  claim if @measurements.get(key)?.flag is not none { result?.standing is some(:rerun(_)) }
 
   // No caller is told that a result is released unless accepted controls lie on both sides of it.
-  claim if result?.standing == :released and @measurements.get(name) is some(latest) {
+  claim if result?.standing == :released and @measurements.get(key) is some(latest) {
     every level in 0..@plan.levels.size {
       timeline.is_accepted_before(@timeline.marks, level, latest.position)
         and timeline.is_accepted_after(@timeline.marks, level, latest.position)
@@ -184,14 +210,15 @@ pub fn Assay.sample(self, name: Str) -> Sample? {
   }
 
   // Nor if it was measured on a lot that had failed since the last recalibration.
-  claim if result?.standing == :released and @measurements.get(name) is some(latest) {
+  claim if result?.standing == :released and @measurements.get(key) is some(latest) {
     not timeline.follows_failure_on_its_lot(@timeline.marks, latest.position)
   }
 
-  @describe(name, try @measurements.get(name))
+  kept = names.composed(name)
+  @describe(kept, try @measurements.get(kept))
 }
 
-spec fn Assay.expected_standing(self, latest: Measurement) -> Standing {
+internal spec fn Assay.expected_standing(self, latest: Measurement) -> Standing {
   match latest.flag {
     some(reason) => :rerun(:flagged(reason))
     none => @timeline.standing(latest.position)
@@ -230,6 +257,11 @@ pub fn Assay.lists(self) -> Lists {
     @sample(listed.name) == listed and listed.standing is :rerun(_)
   }
 
+  // The next steps rely on this to show that a rerun is never asked for without cause.
+  claim every listed in result.rerun {
+    @measurements.get(listed.name) is some(latest) and @expected_standing(latest) == listed.standing
+  }
+
   // No sample is missing from the list for its standing.
   claim every name, measurement in @measurements {
     match @expected_standing(measurement) {
@@ -265,9 +297,11 @@ pub fn Assay.trials(self) -> List<TrialCounts> {
 
 // Records the next thing that happened.
 pub fn Assay.record(edit self, event: Event) fails Refusal {
+  spec kept = event.with_composed_names()
+
   claim identical(@plan, old @plan)
   claim if fails { identical(self, old self) }
-  claim fails == match event {
+  claim fails == match kept {
     :control(name, _) | :trial(name, _, _) | :supplied_target(name, _) => not @has_level(name)
     :sample(name, _) =>
       (old self).sample(name) is some(earlier) and earlier.standing is :released | :waiting
@@ -280,11 +314,11 @@ pub fn Assay.record(edit self, event: Event) fails Refusal {
 
   // No control is ever struck from the record, or judged again.
   claim @controls.starts_with(old @controls)
-  claim @controls.size == old @controls.size + Int(succeeds and event is :control(_, _))
+  claim @controls.size == old @controls.size + Int(succeeds and kept is :control(_, _))
 
   // A control that completes a run, such as two high in a row or ten on one side, is never
   // accepted. If that breaks a rejection rule, the assay stops until it's corrected.
-  claim if succeeds and event is :control(level, _) and @controls.last() is some(control) {
+  claim if succeeds and kept is :control(level, _) and @controls.last() is some(control) {
     every rule in @plan.rules {
       if rule.pattern is :shift(shift) and @has_run(level, shift.count, shift.limit) {
         control.judgment.verdict != :accepted
@@ -294,17 +328,17 @@ pub fn Assay.record(edit self, event: Event) fails Refusal {
   }
 
   // Nothing but a recalibration or a lot change corrects a failure.
-  claim if old @timeline.needs_correction and event is not :recalibration | :lot_change(_) {
+  claim if old @timeline.needs_correction and kept is not :recalibration | :lot_change(_) {
     @timeline.needs_correction and @status() == :stopped
   }
 
   // The lot in use is the last one that was named.
-  claim @lot == if succeeds and event is :lot_change(lot) { lot } else { old @lot }
+  claim @lot == if succeeds and kept is :lot_change(lot) { lot } else { old @lot }
 
   // A failure is never corrected while the calibration and the lot both stay as they were, and
   // naming the first lot doesn't show that it has changed.
   claim if old @timeline.needs_correction and not @timeline.needs_correction {
-    event == :recalibration or (old @lot is not none and @lot != old @lot)
+    kept == :recalibration or (old @lot is not none and @lot != old @lot)
   }
 
   // No sample is lost. A released one never changes, and a suspect one only by being rerun.
@@ -313,40 +347,40 @@ pub fn Assay.record(edit self, event: Event) fails Refusal {
       match before.standing {
         :released => @sample(name) == before
         :waiting => @sample(name)?.value == before.value
-        :rerun(_) => @sample(name) == before or (event is :sample(rerun, _) and rerun == name)
+        :rerun(_) => @sample(name) == before or (kept is :sample(rerun, _) and rerun == before.name)
       }
     }
   }
 
   // A new measurement takes the newest position, so earlier controls can't release it. It has no
   // flag.
-  claim if succeeds and event is :sample(name, value) {
+  claim if succeeds and kept is :sample(name, value) {
     @measurements.get(name) == Measurement { value, position: old @timeline.marks.size, flag: none }
   }
 
   // No other sample appears, gains or loses a flag, or moves to another place among the controls.
   claim every name: Text {
-    (event is :sample(named, _) | :flag(named, _) and named == name)
+    (kept is :sample(named, _) | :flag(named, _) and named == name)
       or @measurements.get(name) == (old @measurements).get(name)
   }
 
   // A flag sends a waiting sample for a rerun, with its value and this reason.
-  claim if event is :flag(name, reason) and (old self).sample(name) is some(before) {
+  claim if kept is :flag(name, reason) and (old self).sample(name) is some(before) {
     if before.standing == :waiting {
       @sample(name) == Sample { ..before, standing: :rerun(:flagged(reason)) }
     }
   }
 
   // It changes no other sample, and no trial, verdict or status. Nor does it move its own.
-  claim if event is :flag(name, _) {
-    @has_only_flagged(old self, name)
-      and @status() == (old self).status()
-      and every other: Text { other == name or @sample(other) == (old self).sample(other) }
+  claim if kept is :flag(name, _) {
+    @has_only_flagged(old self, name) and @status() == (old self).status() and every other: Text {
+      names.composed(other) == name or @sample(other) == (old self).sample(other)
+    }
   }
 
   // A change of target is listed as it happened, and nothing else alters that list.
   claim if succeeds {
-    match event {
+    match kept {
       :supplied_target(level, target) => @has_changed(old @target_changes, level, target, :supplied)
       :adoption(level, material) => @has_adopted(old self, level, material)
       else => @target_changes == old @target_changes
@@ -354,7 +388,7 @@ pub fn Assay.record(edit self, event: Event) fails Refusal {
   }
 
   // No adopted target owes anything to a trial that accepted controls don't lie on both sides of.
-  claim if succeeds and event is :adoption(name, material) {
+  claim if succeeds and kept is :adoption(name, material) {
     every trial in (old self).counted_trials(name, material) {
       every level in 0..@plan.levels.size {
         timeline.is_accepted_before(@timeline.marks, level, trial.position)
@@ -364,13 +398,13 @@ pub fn Assay.record(edit self, event: Event) fails Refusal {
   }
 
   // A trial joins its own material at the newest position, and an adoption uses up its material.
-  claim if succeeds and event is :trial(level, name, value) {
+  claim if succeeds and kept is :trial(level, name, value) {
     @has_added(old self, level, name, value)
   }
 
-  claim if succeeds and event is :adoption(level, name) { not @materials.has(key_of(level, name)) }
+  claim if succeeds and kept is :adoption(level, name) { not @materials.has(key_of(level, name)) }
   claim every key: MaterialKey {
-    (event is :trial(level, name, _) | :adoption(level, name) and key == key_of(level, name))
+    (kept is :trial(level, name, _) | :adoption(level, name) and key == key_of(level, name))
       or @materials.get(key) == (old @materials).get(key)
   }
 
@@ -378,29 +412,29 @@ pub fn Assay.record(edit self, event: Event) fails Refusal {
   claim @timeline.settled.starts_with(old @timeline.settled)
 
   // No trial or change of target corrects a failure or wipes out a pattern.
-  claim if event is :trial(_, _, _) | :adoption(_, _) | :supplied_target(_, _) {
+  claim if kept is :trial(_, _, _) | :adoption(_, _) | :supplied_target(_, _) {
     identical(@chart, old @chart) and @timeline.needs_correction == old @timeline.needs_correction
   }
 
   // A trial or an adoption changes no status and no sample, and a supplied target stops the assay.
-  claim if event is :trial(_, _, _) | :adoption(_, _) {
+  claim if kept is :trial(_, _, _) | :adoption(_, _) {
     @status() == (old self).status()
       and every name: Text { @sample(name) == (old self).sample(name) }
   }
 
-  claim if succeeds and event is :supplied_target(_, _) { @status() == :stopped }
+  claim if succeeds and kept is :supplied_target(_, _) { @status() == :stopped }
 
   // The timeline is told exactly what happened, so its claims hold of the real events.
-  claim if succeeds and event is not :adoption(_, _) | :flag(_, _) {
+  claim if succeeds and kept is not :adoption(_, _) | :flag(_, _) {
     @timeline.marks.last() is some(mark)
       and @timeline.marks == old @timeline.marks + [mark]
-      and @is_mark_of(event, mark)
+      and @is_mark_of(kept, mark)
   }
 
   // An adoption leaves the timeline alone, so it changes no status and no standing.
-  claim if event is :adoption(_, _) { identical(@timeline, old @timeline) }
+  claim if kept is :adoption(_, _) { identical(@timeline, old @timeline) }
 
-  match event {
+  match event.with_composed_names() {
     :control(level, value) => @measure_control(level, value)
     :sample(name, value) => @measure_sample(name, value)
     :lot_change(lot) => {
@@ -563,12 +597,14 @@ fn Assay.measure_control(edit self, name: Str, value: Amount) fails Refusal {
 }
 
 fn Assay.measure_sample(edit self, name: Str, value: Str) fails Refusal {
+  proved require names.is_composed(name)
+
   claim every other: Text {
     other == name or @measurements.get(other) == (old @measurements).get(other)
   }
 
   // Otherwise a mistyped name would silently replace another sample's good result.
-  if @sample(name) is some(earlier) and earlier.standing is not :rerun(_) {
+  if @measurements.get(name) is some(earlier) and @standing(earlier) is not :rerun(_) {
     fail :already_measured(name)
   }
 

@@ -1,7 +1,9 @@
 // All of a lab's assays, by name.
 import ./assay { Assay, Event, Refusal }
+import ./names
 import ./plan { Plan }
 
+// The map has each name as its plan spells it, which is with its accents composed.
 pub type Lab { pub readonly assays: Map<Text, Assay> }
   claim every name, named in @assays { named.plan.name == name }
 
@@ -39,24 +41,26 @@ pub fn Lab.new(plans: [Plan]) -> Lab fails RepeatedAssay {
 
 // Records the next thing that happened to the named assay.
 pub fn Lab.record(edit self, name: Str, event: Event) fails UnknownAssay | Refusal {
+  spec key = names.composed(name)
+
   // The named assay gets just this event, once, and the caller hears if it's refused. So all that
   // Assay.record claims holds here too.
-  claim match (old @assays).get(name) {
+  claim match (old @assays).get(key) {
     none => fails UnknownAssay
     some(before) => match recorded(before, event) {
       none => fails Refusal
-      some(after) => succeeds and identical(@assays.get(name), after)
+      some(after) => succeeds and identical(@assays.get(key), after)
     }
   }
 
   // What happens to one assay never affects another.
   claim every other: Text {
-    other == name or identical(@assays.get(other), (old @assays).get(other))
+    other == key or identical(@assays.get(other), (old @assays).get(other))
   }
 
   claim if fails { identical(self, old self) }
 
-  edit named = @assays.get(name) else fail UnknownAssay { name }
+  edit named = @assays.get(names.composed(name)) else fail UnknownAssay { name }
   named.record(event)
 }
 

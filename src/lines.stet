@@ -1,5 +1,6 @@
 // What plan files and log files share: lines of words, with comments.
 import unicode
+import ./names
 import ./rules { Amount, Deviation, Target }
 
 // A line that says something. Lines are numbered from 1.
@@ -50,7 +51,7 @@ pub fn each_line(file: [u8], kind: FileKind, handle: fn(Line) fails LineError) {
     }
 
     // Otherwise one name could pass for two, by a no-break space or by how an accent was typed.
-    composed = unicode.nfc(text)
+    composed = names.composed(text)
     words = words_of(composed)
     if words.is_empty() { continue }
 

@@ -37,18 +37,21 @@ pub fn Plan.new(name: Str, take levels: List<Level>, take rules: List<Rule>) -> 
     fails PlanError {
   claim succeeds
     == (old levels.size > 0
-      and has_distinct_names(old levels)
+      and has_distinct_names(with_composed_names(old levels))
       and (old rules).any(rule => rule.severity == :reject))
   claim if succeeds {
-    result.name == name and result.levels == old levels and result.rules == old rules
+    result.name == names.composed(name)
+      and result.levels == with_composed_names(old levels)
+      and result.rules == old rules
   }
 
   if levels.is_empty() { fail PlanError.no_levels }
 
+  kept = with_composed_names(levels)
   var taken = Set<Text>()
-  for at, level in levels {
+  for at, level in kept {
     invariant every seen: Text {
-      taken.has(seen) == any earlier in 0..at { levels[earlier].name == seen }
+      taken.has(seen) == any earlier in 0..at { kept[earlier].name == seen }
     }
 
     if taken.has(level.name) { fail PlanError.repeated_level(level.name) }
@@ -57,5 +60,9 @@ pub fn Plan.new(name: Str, take levels: List<Level>, take rules: List<Rule>) -> 
 
   if not rules.any(rule => rule.severity == :reject) { fail PlanError.no_rejection_rule }
 
-  Plan { name, levels, rules }
+  Plan { name: names.composed(name), levels: kept, rules }
+}
+
+fn with_composed_names(levels: [Level]) -> List<Level> {
+  levels.map(level => Level { ..level, name: names.composed(level.name) })
 }

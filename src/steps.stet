@@ -21,8 +21,9 @@ pub fn next_steps(subject: Assay) -> List<Step> {
 
   // A lab is told that there's nothing to do only if that's so, and otherwise always has a step.
   claim result.is_empty()
-    == (subject.status() == :trusted
-      and every name, _ in subject.measurements { subject.sample(name)?.standing == :released })
+    == (subject.status() == :trusted and every _, latest in subject.measurements {
+      subject.expected_standing(latest) == :released
+    })
 
   var steps = List<Step>()
   if subject.timeline.needs_correction { steps.push(:correct) }
@@ -49,6 +50,8 @@ pub fn next_steps(subject: Assay) -> List<Step> {
 
   steps.append(warned)
   if not lists.rerun.is_empty() {
+    prove subject.measurements.get(lists.rerun[0].name) is some(latest)
+      and subject.expected_standing(latest) != :released
     steps.push(:rerun(lists.rerun.map(sample => sample.name)))
     steps.extend(subject.plan.levels.map(level => Step.pass_control(level.name)))
   }
