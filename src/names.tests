@@ -1,9 +1,10 @@
 // Tries names through each way into the library: files, plans that are built in code, and events.
 import random
 import unicode
-import ./assay { Event, Sample }
+import ./assay { Event, Refusal, Sample }
 import ./helpers { high, low, story_log, story_plan }
 import ./lab { Lab, RepeatedAssay }
+import ./lines { LineError }
 import ./log_file
 import ./plan { Level, Plan }
 import ./plan_file
@@ -163,9 +164,33 @@ test "every character that has parts names the same sample in a log and in an ev
     if parts == joined or char.is_space() { continue }
 
     log_file.replay(edit bench, "sample glucose {joined} 1\n")
-    expect bench.record("glucose", :sample(parts, "2")) fails assay.Refusal(:already_measured(_))
+    expect bench.record("glucose", :sample(parts, "2")) fails Refusal(:already_measured(_))
     bench.record("glucose", :flag(joined, "clot"))
   }
 
   expect bench.assays["glucose"].lists().waiting.is_empty()
+}
+
+test "a failed lot doesn't pass for a new one by a character that shows as nothing" {
+  (blank, code) =
+    each(("\u{2800}", "2800"), ("\u{fff9}", "FFF9"), ("\u{fffa}", "FFFA"), ("\u{fffb}", "FFFB"))
+  expect lab_after("lot X, low 5.8, lot X{blank}, good, S1, good") fails LineError {
+    number: 3,
+    message: "the line has an invisible character, U+{code}",
+  }
+}
+
+test "an event can't correct a failure by a lot whose name is blank or hides something" {
+  var bench = lab_after("lot X, low 5.8")
+  lot = each("", " ", "X\u{200b}", "A\nB")
+  expect bench.record("glucose", :lot_change(lot)) fails Refusal
+  expect bench.assays["glucose"].lot == "X" and bench.assays["glucose"].timeline.needs_correction
+}
+
+test "a sample needs a name, which may have spaces in it" {
+  var bench = lab_after("good")
+  expect bench.record("glucose", :sample("", "5.4")) fails Refusal
+  bench.record("glucose", :sample("Tube 2", "5.4 mmol/L"))
+  expect bench.assays["glucose"].lists().waiting
+    == [Sample { name: "Tube 2", value: "5.4 mmol/L", standing: :waiting }]
 }
