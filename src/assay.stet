@@ -107,6 +107,11 @@ pub type Assay {
   // No sample is on record under two spellings of its name.
   claim every name, _ in @measurements { names.is_composed(name) }
 
+  // No lot, sample or material has a name that's blank, or that hides a character.
+  claim if @lot is some(name) { names.is_legible(name) }
+  claim every name, _ in @measurements { names.is_legible(name) }
+  claim every _, material in @materials { names.is_legible(material.name) }
+
   // A level's target is the one that it last changed to, or else the plan's.
   claim @targets.size == @plan.levels.size and every index, level in @plan.levels {
     @targets[index] == latest_target(@target_changes, level)

@@ -46,7 +46,8 @@ test "every kind of space separates words" {
 }
 
 test "every invisible character is refused in a word, and allowed in a comment" {
-  for hidden in chars_where(unicode.is_default_ignorable) {
+  blanks = "\u{2800}\u{fff9}\u{fffa}\u{fffb}".char_list()
+  for hidden in chars_where(unicode.is_default_ignorable) + blanks {
     for word in ["{hidden}bc", "b{hidden}c", "bc{hidden}"] {
       expect numbered("a {word}") fails LineError { number: 1, .. }
     }

@@ -26,3 +26,15 @@ pub fn composed(name: Str) -> Text {
 
   kept
 }
+
+// Some of the name shows, and it hides nothing. It may have spaces and tabs, but no line break.
+pub spec fn is_legible(name: Str) -> Bool {
+  opaque
+
+  chars = name.chars.remaining()
+  chars.any(char => not char.is_space()) and every char in chars {
+    (char == '\t' or not char.is_unsafe_to_print())
+      and not unicode.is_default_ignorable_spec(Int(char))
+      and Int(char) is not 0x2800 | 0xfff9..=0xfffb
+  }
+}

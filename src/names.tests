@@ -194,3 +194,40 @@ test "a sample needs a name, which may have spaces in it" {
   expect bench.assays["glucose"].lists().waiting
     == [Sample { name: "Tube 2", value: "5.4 mmol/L", standing: :waiting }]
 }
+
+// A lot change, a sample and a trial that all have this name.
+fn events_named(name: Str) -> List<Event> {
+  [:lot_change(name), :sample(name, "1"), :trial("low", name, 5)]
+}
+
+test "an event's name may have any character that a log may, but not a line break" {
+  start = lab_after("lot X, low 5.8")
+  var bench = copy start
+  for code in 0..=0x10ffff {
+    char = Char.of(u32(code)) else continue
+
+    // One in a hundred is enough of those that are plainly visible, or not yet assigned.
+    is_odd = char.is_unsafe_to_print()
+      or char.is_space()
+      or unicode.is_default_ignorable(char)
+      or unicode.display_width("{char}") == 0
+      or code is 0..=0xff | 0x2800..=0x28ff | 0xfff0..=0xffff
+    if not is_odd and code % 100 != 0 { continue }
+
+    is_refused = char == '\n'
+      or problem_with_line(edit bench, "recalibrate glucose {code}{char}x")
+        != "expected: recalibrate ASSAY"
+    for event in events_named("{code}{char}x") {
+      expect (problem_with_event(edit bench, "glucose", event) is not none) == is_refused
+    }
+
+    if not is_refused and not char.is_space() { continue }
+
+    var untouched = copy start
+    for name in ["{char}", "{char} {char}"] {
+      for event in events_named(name) { expect untouched.record("glucose", event) fails Refusal }
+    }
+
+    expect report.render(untouched) == report.render(start)
+  }
+}
