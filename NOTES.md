@@ -57,8 +57,10 @@
 - A sample that's to be rerun keeps its first reason, through any flag, failure or change, until
   it's measured again.
 - A sample's name belongs to its assay, so S1 can be released for glucose and waiting for protein.
-- In a file, names are single words. Any kind of space ends a word, an accent is read the same
-  however it was typed, and an invisible character in a word is refused.
+- In a file, names are single words, and any kind of space ends a word. A plan file refuses the same
+  invisible characters as a log, and either allows them in a comment.
+- In an event, a tab counts as a space, so a name may have one. A lot or a material is printed as the
+  event spelled it.
 - A sample's value and a flag's reason are each any one word, and are printed as they were written.
 - Means, SDs and the values of controls and trials are read exactly, with up to 6 decimal places and
   a size of up to about 9 trillion. A rule's limit has up to 2 places. Anything more is refused, and

@@ -59,6 +59,10 @@ that's kept is the composed one (Unicode's NFC), so e followed by U+0301 becomes
 plans and lists all have that spelling. So do the keys of a lab's `assays`, which is a plain map, so
 look an assay up by its plan's `name`. Case and spaces count, so S1 and s1 are two samples.
 
+A line is refused if a word has an invisible character, such as a zero-width space, U+2800 or U+FFF9
+to U+FFFB. An event is refused, as `:illegible_name`, if its lot, sample or material name is empty,
+only spaces, or has a line break or a character that a log refuses. It may have spaces within it.
+
 ## How it decides
 A control is *accepted* if it breaks no rule at all, so one that draws a warning isn't. An assay is:
 - **stopped** at first, and after a failed control, a recalibration, a lot change or a supplied
@@ -190,7 +194,8 @@ Trials and targets:
 - An adopted target is the exact mean and SD of all the material's counted trials, rounded to 6
   places. Each of those trials has accepted controls on both sides, as a released result does.
 - An adoption uses up its material's trials, and no others. It's refused only for an unknown assay
-  or level, fewer than 20 counted trials, or an SD that rounds to 0 or is too large.
+  or level, a blank or hidden name, fewer than 20 counted trials, or an SD that rounds to 0 or is
+  too large.
 - Recording a trial or an adoption changes no status and no sample, and adds no control.
 - Each control is judged by its level's latest target, which is the plan's until it's changed.
 - Each change of target is listed once, in order. None corrects a failure or wipes out a pattern.
@@ -207,6 +212,8 @@ The log:
   the command prints no report.
 - An event goes to the assay and the level or sample that it names, however their accents are typed,
   and changes no other assay. A refused event changes nothing.
+- An event is refused if its lot, sample or material name is empty, only spaces, or has a line break
+  or an invisible or unprintable character. So no such name is ever on record.
 
 The proofs start from a plan that has been read and a line's words, and stop before the report is
 written. They don't rule out a crash, a call that never ends or running out of memory.
@@ -218,6 +225,7 @@ Only tested:
 - That a name in a file can't pass for another by its spaces or its invisible characters, nor a lot
   or a material by its case or how an accent was typed. Characters that look alike, such as O and 0,
   aren't caught.
+- That an event's name may have just the characters that a log may, apart from a line break.
 - Which trials belong to one material, including that different levels' trials are never pooled.
 - The printed report, and the order of the samples in each list. A separate, slow model checks those
   on random logs, for one to four levels. It doesn't check how steps are worded, or any reason for a

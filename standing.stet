@@ -7,6 +7,7 @@ import ./src/chart
 import ./src/lab
 import ./src/lines
 import ./src/log_file
+import ./src/names
 import ./src/plan
 import ./src/plan_file
 import ./src/report
@@ -53,6 +54,7 @@ pub type LineError = lines.LineError
 pub type RepeatedAssay = lab.RepeatedAssay
 pub type UnknownAssay = lab.UnknownAssay
 pub type Refusal = assay.Refusal
+pub type NameProblem = names.NameProblem
 
 // Reads a plan file, which has a plan for each assay.
 pub fn parse_plans(file: [u8]) -> List<Plan> fails LineError { plan_file.parse(file) }

@@ -1,7 +1,7 @@
 // One assay's record: its controls and their targets, its reagent lot, its samples and its trials.
 import unicode
 import ./chart { Chart, Judgment }
-import ./names
+import ./names { NameProblem }
 import ./plan { Level, Plan }
 import ./rules { Amount, Deviation, Limit, Reading, Target }
 import ./statistics
@@ -43,6 +43,14 @@ spec fn Event.level_or_sample(self) -> Text? {
   }
 }
 
+spec fn Event.has_legible_name(self) -> Bool {
+  match self {
+    :lot_change(name) | :sample(name, _) | :flag(name, _) => names.is_legible(name)
+    :trial(_, material, _) | :adoption(_, material) => names.is_legible(material)
+    :control(_, _) | :recalibration | :supplied_target(_, _) => true
+  }
+}
+
 const trials_needed = 20
 
 pub type Refusal =
@@ -54,6 +62,7 @@ pub type Refusal =
   | sd_too_large(material: Text)
   | unknown_sample(Text)
   | already_released(Text)
+  | illegible_name(NameProblem)
 
 pub Refusal is Shown {
   fn text(self) -> Text {
@@ -68,6 +77,7 @@ pub Refusal is Shown {
         "the SD of material {material}'s counted trials is too large for a plan"
       :unknown_sample(name) => "the assay hasn't measured a sample named {name}"
       :already_released(name) => "sample {name} is already released, and a release is final"
+      :illegible_name(problem) => problem.text()
     }
   }
 }
@@ -306,16 +316,17 @@ pub fn Assay.record(edit self, event: Event) fails Refusal {
 
   claim identical(@plan, old @plan)
   claim if fails { identical(self, old self) }
-  claim fails == match kept {
-    :control(name, _) | :trial(name, _, _) | :supplied_target(name, _) => not @has_level(name)
-    :sample(name, _) =>
-      (old self).sample(name) is some(earlier) and earlier.standing is :released | :waiting
-    :lot_change(lot) =>
-      old @lot is some(in_use) and unicode.name_key(in_use) == unicode.name_key(lot)
-    :recalibration => false
-    :adoption(level, material) => not (old self).can_adopt(level, material)
-    :flag(name, _) => (old self).sample(name)?.standing is none | some(:released)
-  }
+  claim fails
+    == (not kept.has_legible_name() or match kept {
+      :control(name, _) | :trial(name, _, _) | :supplied_target(name, _) => not @has_level(name)
+      :sample(name, _) =>
+        (old self).sample(name) is some(earlier) and earlier.standing is :released | :waiting
+      :lot_change(lot) =>
+        old @lot is some(in_use) and unicode.name_key(in_use) == unicode.name_key(lot)
+      :recalibration => false
+      :adoption(level, material) => not (old self).can_adopt(level, material)
+      :flag(name, _) => (old self).sample(name)?.standing is none | some(:released)
+    })
 
   // No control is ever struck from the record, or judged again.
   claim @controls.starts_with(old @controls)
@@ -441,8 +452,10 @@ pub fn Assay.record(edit self, event: Event) fails Refusal {
 
   match event.with_composed_names() {
     :control(level, value) => @measure_control(level, value)
-    :sample(name, value) => @measure_sample(name, value)
+    :sample(name, value) => @measure_sample(legible(name), value)
     :lot_change(lot) => {
+      _ = legible(lot)
+
       // Otherwise naming the lot again would pass for correcting a failure.
       if @lot is some(in_use) and unicode.name_key(in_use) == unicode.name_key(lot) {
         fail :same_lot(in_use)
@@ -451,14 +464,20 @@ pub fn Assay.record(edit self, event: Event) fails Refusal {
       @change_setup(new_lot: lot)
     }
     :recalibration => @change_setup(new_lot: none)
-    :trial(level, material, value) => @measure_trial(level, material, value)
-    :adoption(level, material) => @adopt(level, material)
+    :trial(level, material, value) => @measure_trial(level, legible(material), value)
+    :adoption(level, material) => @adopt(level, legible(material))
     :supplied_target(level, target) => {
       @change_target(@level_named(level), target, :supplied)
       @timeline.record(:supplied_target)
     }
-    :flag(name, reason) => @flag_sample(name, reason)
+    :flag(name, reason) => @flag_sample(legible(name), reason)
   }
+}
+
+// Returns the name, unless it's blank or hides something.
+fn legible(name: Str) -> Str fails Refusal {
+  if names.problem_with(name) is some(problem) { fail :illegible_name(problem) }
+  name
 }
 
 // There's been just this change of target since the earlier ones, and no control since it.
@@ -602,7 +621,7 @@ fn Assay.measure_control(edit self, name: Str, value: Amount) fails Refusal {
 }
 
 fn Assay.measure_sample(edit self, name: Str, value: Str) fails Refusal {
-  proved require names.is_composed(name)
+  proved require names.is_composed(name) and names.is_legible(name)
 
   claim every other: Text {
     other == name or @measurements.get(other) == (old @measurements).get(other)
@@ -627,6 +646,8 @@ fn Assay.flag_sample(edit self, name: Str, reason: Str) fails Refusal {
 }
 
 fn Assay.measure_trial(edit self, level: Str, name: Str, value: Amount) fails Refusal {
+  proved require names.is_legible(name)
+
   claim if succeeds { @has_added(old self, level, name, value) }
   claim every key: MaterialKey {
     key == key_of(level, name) or @materials.get(key) == (old @materials).get(key)
@@ -670,6 +691,8 @@ fn Assay.adopt(edit self, level_name: Str, name: Str) fails Refusal {
 
 // A change with no new lot is a recalibration.
 fn Assay.change_setup(edit self, new_lot: Text?) {
+  proved require if new_lot is some(name) { names.is_legible(name) }
+
   claim if old @timeline.needs_correction and new_lot is not none and old @lot is none {
     @timeline.needs_correction
   }

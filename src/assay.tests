@@ -52,7 +52,13 @@ test "the lot in use isn't a correction" {
 }
 
 test "the lot in use is known in either case, and with spaces around it" (lot: Text) {
-  var assay = replay([:lot_change(lot), low(9)])
+  var assay = replay([])
+  assay.record(:lot_change(lot)) catch :illegible_name(_) {
+    claim not names.is_legible(lot)
+    return
+  }
+
+  assay.record(low(9))
   retyped = each(lot.lower_ascii(), lot.upper_ascii(), " {lot}\u{a0}")
   expect assay.record(:lot_change(retyped)) fails :same_lot(_)
   expect assay.lot == lot and assay.timeline.needs_correction

@@ -45,8 +45,7 @@ pub fn each_line(file: [u8], kind: FileKind, handle: fn(Line) fails LineError) {
 
     text = bytes.trim().utf8() else fail LineError { number, message: "the line isn't UTF-8" }
 
-    // Names end up on a terminal, and a lone CR in a comment could hide the control after it.
-    if text.chars.any(char => char != '\t' and char.is_unsafe_to_print()) {
+    if text.chars.any(names.is_unprintable) {
       fail LineError { number, message: "the line has a character that can't be printed" }
     }
 
@@ -72,8 +71,8 @@ fn words_of(text: Str) -> List<Str> {
 fn Line.check_visible(self) {
   for word in @words {
     for char in word.chars {
-      if unicode.is_default_ignorable(char) {
-        fail @error("the line has an invisible character, U+{Int(char).hex(4).upper_ascii()}")
+      if names.is_invisible(char) {
+        fail @error("the line has an invisible character, {names.code_point(char)}")
       }
     }
   }

@@ -38,3 +38,44 @@ pub spec fn is_legible(name: Str) -> Bool {
       and Int(char) is not 0x2800 | 0xfff9..=0xfffb
   }
 }
+
+// Names end up on a terminal, and a lone CR in a comment could hide the control after it.
+pub fn is_unprintable(char: Char) -> Bool { char != '\t' and char.is_unsafe_to_print() }
+
+// Unicode doesn't class the blank Braille pattern or the annotation marks as invisible, but they
+// show as nothing too.
+pub fn is_invisible(char: Char) -> Bool {
+  unicode.is_default_ignorable(char) or char is '\u{2800}' | '\u{fff9}'..='\u{fffb}'
+}
+
+pub fn code_point(char: Char) -> Text { "U+{Int(char).hex(4).upper_ascii()}" }
+
+pub type NameProblem = blank | unprintable(Char) | invisible(Char)
+
+pub NameProblem is Shown {
+  fn text(self) -> Text {
+    match self {
+      :blank => "a name can't be empty or only spaces"
+      :unprintable(char) => "the name has a character that can't be printed, {code_point(char)}"
+      :invisible(char) => "the name has an invisible character, {code_point(char)}"
+    }
+  }
+}
+
+// Says why the name couldn't be told from another by looking at it, if it couldn't.
+pub fn problem_with(name: Str) -> NameProblem? {
+  claim (result is none) == is_legible(name)
+
+  for char in name.chars {
+    invariant every odd in name.chars.remaining() {
+      if is_unprintable(odd) or is_invisible(odd) { _rest.chars.remaining().has(odd) }
+    }
+
+    invariant every left in _rest.chars.remaining() { name.chars.remaining().has(left) }
+
+    if is_unprintable(char) { return :unprintable(char) }
+    if is_invisible(char) { return :invisible(char) }
+  }
+
+  if name.chars.all(char => char.is_space()) { :blank } else { none }
+}

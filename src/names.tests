@@ -231,3 +231,15 @@ test "an event's name may have any character that a log may, but not a line brea
     expect report.render(untouched) == report.render(start)
   }
 }
+
+test "a refusal says what's wrong with the name, in any event that has one" {
+  (name, message) = each(
+    (" \t\u{a0}", "a name can't be empty or only spaces"),
+    ("A\nB", "the name has a character that can't be printed, U+000A"),
+    ("X\u{2800}", "the name has an invisible character, U+2800"),
+  )
+  var bench = lab_after("good")
+  for event in events_named(name) + [Event.flag(name, "clot"), Event.adoption("low", name)] {
+    expect problem_with_event(edit bench, "glucose", event) == message
+  }
+}
