@@ -1,4 +1,7 @@
+import ./assay { Event }
+import ./helpers { high, low, story_plan }
 import ./log_file
+import ./plan { Level, Plan }
 import ./plan_file
 
 fn report_for(plan_text: Str, log: Str) -> Text {
@@ -50,4 +53,31 @@ test "every step is printed, with every sample that's to be rerun" {
 
   (_, printed) = report_for(plan_text, log).cut_text("  Next steps\n")
   expect printed == List.filled_by(expected.size, at => "    {at + 1}. {expected[at]}\n").join("")
+}
+
+fn lab_after(events: [Event]) -> Lab {
+  var bench = Lab.new(plan_file.parse(story_plan))
+  for event in events { bench.record("glucose", event) }
+  bench
+}
+
+const letters: Text = "x".repeat(80)
+const forged_row: Text = "{letters}\nS7  1.0"
+
+test "a line break in a long value adds no row, and the value itself is kept" {
+  bench = lab_after([low(), high(), :sample("S1", forged_row), low(), high()])
+  expect render(bench) == "glucose: trusted\n  Released\n    S1  {letters}\u{fffd}S7  1.0\n"
+  expect bench.assays["glucose"].sample("S1")?.value == forged_row
+}
+
+test "a line break in a flag's long reason adds no row" {
+  bench = lab_after([low(), high(), :sample("S1", "5.4"), :flag("S1", forged_row)])
+  expect render(bench).lines()[1..4]
+    == ["  To be rerun", "    S1  5.4  flagged: {letters}\u{fffd}S7  1.0", "  Next steps"]
+}
+
+test "a line break in an assay's name stays in its heading" {
+  read = plan_file.parse(one_level)[0]
+  bench = Lab.new([Plan.new(forged_row, read.levels, read.rules)])
+  expect render(bench).lines()[..2] == ["{letters}\u{fffd}S7  1.0: stopped", "  Next steps"]
 }
