@@ -3,6 +3,7 @@ import ./helpers { high, low, story_plan }
 import ./log_file
 import ./plan { Level, Plan }
 import ./plan_file
+import ./rules { Rule }
 
 fn report_for(plan_text: Str, log: Str) -> Text {
   var bench = Lab.new(plan_file.parse(plan_text))
@@ -80,4 +81,41 @@ test "a line break in an assay's name stays in its heading" {
   read = plan_file.parse(one_level)[0]
   bench = Lab.new([Plan.new(forged_row, read.levels, read.rules)])
   expect render(bench).lines()[..2] == ["{letters}\u{fffd}S7  1.0: stopped", "  Next steps"]
+}
+
+// Everything that's printed when a caller gives this text wherever it's accepted: a report with
+// every section that can show it, and the messages that repeat it.
+fn printed_with(text: Str) -> Text {
+  read = plan_file.parse(one_level + "warn 1-2s")[0]
+  level = Level { ..read.levels[0], name: text }
+  var bench =
+    Lab.new([Plan.new(text, [level], read.rules.map(rule => Rule { ..rule, name: text }))])
+  good = Event.control(text, 0)
+  var events: List<Event> = [:supplied_target(text, level.target), good, :sample("S1", text), good]
+  events += [:sample("S2", text), :flag("S2", text), :trial(text, "M", 0)]
+  events += [:control(text, 2.5), :control(text, 9)]
+  for event in events { bench.record(text, event) }
+
+  var printed = render(bench)
+  bench.record("no {text}", good) catch error { printed.add("{error}\n") }
+  bench.record(text, :control("no {text}", 0)) catch error { printed.add("{error}\n") }
+  _ = Plan.new(text, [level, level], read.rules) catch error { return printed + "{error}\n" }
+  panic("two levels can't have one name")
+}
+
+const line_breaks = "\n\r\u{b}\u{c}\u{85}\u{2028}\u{2029}"
+
+test "a line break is printed just as U+FFFD would be, wherever it is and in text of any length" {
+  before = "x".repeat(each(0, 1, 40, 69, 70, 71, 78, 79, 80, 81, 1_000))
+  line_break = "{each(line_breaks.char_list())}"
+  count = each(1, 2, 100)
+  after = each("", "S7  1.0")
+  expect printed_with(before + line_break.repeat(count) + after)
+    == printed_with(before + "\u{fffd}".repeat(count) + after)
+}
+
+test "no text of a caller's adds a line, or reaches a terminal unsafely" (text: Text, padding: u8) {
+  printed = printed_with(text + "x".repeat(Int(padding)))
+  expect printed.count("\n") == printed_with("x").count("\n")
+  expect printed.chars.all(char => char == '\n' or not char.is_unsafe_to_print())
 }
