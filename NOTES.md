@@ -61,7 +61,9 @@
   invisible characters as a log, and either allows them in a comment.
 - In an event, a tab counts as a space, so a name may have one. A lot or a material is printed as the
   event spelled it.
-- A sample's value and a flag's reason are each any one word, and are printed as they were written.
+- In a log, a sample's value and a flag's reason are each any one word, and are printed as they were
+  written, but with their accents composed. Printing leaves out the direction marks U+200E, U+200F
+  and U+061C, which only a library caller can give.
 - Means, SDs and the values of controls and trials are read exactly, with up to 6 decimal places and
   a size of up to about 9 trillion. A rule's limit has up to 2 places. Anything more is refused, and
   never rounded. An adopted SD has the same limit on its size.

@@ -158,6 +158,9 @@ lists. `target(level)` is a level's present target, while `plan` keeps the origi
 The event for a spoiled sample is `:flag(sample, reason)`, and the sample's standing is then
 `:rerun(:flagged(reason))`.
 
+A value or a reason may be any text, and you read it back unchanged. Wherever your text is printed,
+in the report or in a refusal's message, a line break or another control character shows as U+FFFD.
+
 ## How far to trust it
 These rules are proved for every plan, with any number of levels, and every order of events.
 
@@ -230,6 +233,7 @@ Only tested:
 - The printed report, and the order of the samples in each list. A separate, slow model checks those
   on random logs, for one to four levels. It doesn't check how steps are worded, or any reason for a
   rerun other than a flag.
+- That a caller's text, of any length, adds no line to the report or to a refusal's message.
 - The counts, order and spelling in the list of trials, which that model checks too.
 - That taking the trials out of a whole log that adopts nothing loses only the Trials section.
 - That taking the flags out of a whole log changes no other sample, trial, verdict or status later.

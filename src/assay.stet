@@ -3,6 +3,7 @@ import unicode
 import ./chart { Chart, Judgment }
 import ./names { NameProblem }
 import ./plan { Level, Plan }
+import ./printing { on_one_line }
 import ./rules { Amount, Deviation, Limit, Reading, Target }
 import ./statistics
 import ./timeline { Mark, Standing, Status, Timeline }
@@ -66,7 +67,7 @@ pub type Refusal =
 
 pub Refusal is Shown {
   fn text(self) -> Text {
-    match self {
+    on_one_line(match self {
       :unknown_level(level) => "the assay has no control level named {level}"
       :same_lot(lot) => "lot {lot} is already in use"
       :already_measured(name) =>
@@ -78,7 +79,7 @@ pub Refusal is Shown {
       :unknown_sample(name) => "the assay hasn't measured a sample named {name}"
       :already_released(name) => "sample {name} is already released, and a release is final"
       :illegible_name(problem) => problem.text()
-    }
+    })
   }
 }
 

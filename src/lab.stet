@@ -2,6 +2,7 @@
 import ./assay { Assay, Event, Refusal }
 import ./names
 import ./plan { Plan }
+import ./printing { on_one_line }
 
 // The map has each name as its plan spells it, which is with its accents composed.
 pub type Lab { pub readonly assays: Map<Text, Assay> }
@@ -11,7 +12,7 @@ pub data RepeatedAssay { name: Text }
 pub data UnknownAssay { name: Text }
 
 pub UnknownAssay is Shown {
-  fn text(self) -> Text { "the plan has no assay named {@name}" }
+  fn text(self) -> Text { "the plan has no assay named {on_one_line(@name)}" }
 }
 
 pub fn Lab.new(plans: [Plan]) -> Lab fails RepeatedAssay {

@@ -1,5 +1,6 @@
 // What the lab supplies for each assay: its controls' targets, and its rules.
 import ./names
+import ./printing { on_one_line }
 import ./rules { Rule, Target }
 
 // One control material, such as the low or the high one.
@@ -26,7 +27,7 @@ pub PlanError is Shown {
   fn text(self) -> Text {
     match self {
       :no_levels => "an assay needs at least one control level"
-      :repeated_level(name) => "the assay has two levels named {name}"
+      :repeated_level(name) => "the assay has two levels named {on_one_line(name)}"
       :no_rejection_rule => "an assay needs at least one rejection rule"
     }
   }

@@ -2,6 +2,7 @@
 import unicode
 import ./assay { Assay, Sample, TargetChange }
 import ./lab { Lab }
+import ./printing { on_one_line }
 import ./rules { Amount, Reading }
 import ./steps { Step, next_steps }
 import ./timeline { RerunReason, Verdict }
@@ -14,7 +15,7 @@ pub fn render(subject: Lab) -> Text {
 fn render_assay(subject: Assay) -> Text {
   lot = if subject.lot is some(name) { " (lot {name})" } else { "" }
   lists = subject.lists()
-  "{subject.plan.name}{lot}: {subject.status().name}\n"
+  "{on_one_line(subject.plan.name + lot)}: {subject.status().name}\n"
     + section("Released", lists.released.map(sample_row))
     + section("Waiting", lists.waiting.map(sample_row))
     + section("To be rerun", lists.rerun.map(sample_row))
@@ -26,8 +27,12 @@ fn render_assay(subject: Assay) -> Text {
 }
 
 // A section with no rows is left out.
-fn section(title: Str, rows: [List<Text>]) -> Text {
+fn section(title: Str, take rows: List<List<Text>>) -> Text {
   if rows.is_empty() { return "" }
+
+  for edit row in rows {
+    for edit cell in row { cell = on_one_line(replace(edit cell, "")) }
+  }
 
   var text = "  {title}\n"
   for line in in_columns(rows).lines() { text.add("    {line}\n") }
