@@ -45,7 +45,8 @@ pub fn each_line(file: [u8], kind: FileKind, handle: fn(Line) fails LineError) {
 
     text = bytes.trim().utf8() else fail LineError { number, message: "the line isn't UTF-8" }
 
-    if text.chars.any(names.is_unprintable) {
+    is_plain = names.is_plain(text)
+    if not is_plain and text.chars.any(names.is_unprintable) {
       fail LineError { number, message: "the line has a character that can't be printed" }
     }
 
@@ -55,7 +56,7 @@ pub fn each_line(file: [u8], kind: FileKind, handle: fn(Line) fails LineError) {
     if words.is_empty() { continue }
 
     line = Line { number, words }
-    line.check_visible()
+    if not is_plain { line.check_visible() }
     handle(line)
   }
 }

@@ -16,7 +16,7 @@ pub fn composed(name: Str) -> Text {
   claim is_composed(result)
   claim if is_composed(name) { result == name }
 
-  kept = unicode.nfc(name)
+  kept: Text = if is_plain(name) { name } else { unicode.nfc(name) }
   proof {
     forms.form_matches_spec(:nfc, name)
     forms.form_is_idempotent(:nfc, name)
@@ -38,6 +38,9 @@ pub spec fn is_legible(name: Str) -> Bool {
       and Int(char) is not 0x2800 | 0xfff9..=0xfffb
   }
 }
+
+// Most text is printable ASCII, which has one spelling and hides nothing. This is quick to test.
+pub fn is_plain(text: Str) -> Bool { text.bytes.all(byte => byte is ' '..='~') }
 
 // Names end up on a terminal, and a lone CR in a comment could hide the control after it.
 pub fn is_unprintable(char: Char) -> Bool { char != '\t' and char.is_unsafe_to_print() }

@@ -243,3 +243,10 @@ test "a refusal says what's wrong with the name, in any event that has one" {
     expect problem_with_event(edit bench, "glucose", event) == message
   }
 }
+
+test "plain text needs none of the checks that it skips" {
+  for code in 0..=0x10ffff {
+    char = Char.of(u32(code)) else continue
+    if is_plain("{char}") { expect not is_unprintable(char) and not is_invisible(char) }
+  }
+}
