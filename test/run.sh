@@ -33,6 +33,12 @@ echo "495000 5 5000 500" | diff - counts
 
 cat log | "$PROGRAM" plan | cmp - report
 
+# Without its last byte, the same log gives no report.
+code=0
+head -c $(($(wc -c < log) - 1)) log | "$PROGRAM" plan > report 2> error || code=$?
+[ "$code" = 1 ] && [ ! -s report ] || { echo "a log that's cut off gave exit code $code"; exit 1; }
+grep -q "line $(($(wc -l < log))): the log may be cut off" error
+
 { code=0; "$PROGRAM" plan log || code=$?; echo "$code" > code; } | head -n 1 > /dev/null
 echo 141 | diff - code
 
