@@ -1,13 +1,7 @@
 # Notes
 
 ## Open questions
-1. **Should a flag recall a released result?** The ticket for `flag` says that the sample moves to
-   To be rerun, and makes no exception for one that's released. But rule 5 says that a release is
-   never taken back, and the ticket doesn't name that rule. So here the flag is refused, with a
-   message that says the sample is already released. A spoiled sample has to be flagged before the
-   controls that would release it, and after that a new measurement needs a name of its own. The
-   alternative is to give rule 5 an exception, and then the report should probably show that the
-   value went out.
+None.
 
 ## Rules that must always hold
 1. A result is released only when an accepted control of every level comes before it and after it,

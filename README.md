@@ -197,8 +197,8 @@ Trials and targets:
 - An adopted target is the exact mean and SD of all the material's counted trials, rounded to 6
   places. Each of those trials has accepted controls on both sides, as a released result does.
 - An adoption uses up its material's trials, and no others. It's refused only for an unknown assay
-  or level, a blank or hidden name, fewer than 20 counted trials, or an SD that rounds to 0 or is
-  too large.
+  or level, a name that no material can have, fewer than 20 counted trials, or an SD that rounds to
+  0 or is too large.
 - Recording a trial or an adoption changes no status and no sample, and adds no control.
 - Each control is judged by its level's latest target, which is the plan's until it's changed.
 - Each change of target is listed once, in order. None corrects a failure or wipes out a pattern.
@@ -210,7 +210,7 @@ Next steps:
 - There are no steps exactly when the assay is trusted and all its samples are released. Trials may
   still be waiting.
 
-The log:
+The log and events:
 - A line is either recorded once, just as its words say, or reported as a mistake. After a mistake,
   the command prints no report.
 - An event goes to the assay and the level or sample that it names, however their accents are typed,
