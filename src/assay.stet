@@ -273,7 +273,11 @@ pub fn Assay.lists(self) -> Lists {
     @sample(listed.name) == listed and listed.standing is :rerun(_)
   }
 
-  // The next steps rely on this to show that a rerun is never asked for without cause.
+  // The next steps rely on these to show that nothing is asked for without cause.
+  claim every listed in result.waiting {
+    @measurements.get(listed.name) is some(latest) and @expected_standing(latest) == :waiting
+  }
+
   claim every listed in result.rerun {
     @measurements.get(listed.name) is some(latest) and @expected_standing(latest) == listed.standing
   }
@@ -607,6 +611,8 @@ fn Assay.measure_control(edit self, name: Str, value: Amount) fails Refusal {
       and @timeline.marks == old @timeline.marks + [mark]
       and @is_mark_of(:control(name, value), mark)
   }
+
+  claim if old @timeline.needs_correction { @timeline.needs_correction }
 
   level = @level_named(name)
   reading = Reading { value, target: @targets[level] }

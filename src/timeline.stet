@@ -271,6 +271,9 @@ pub fn Timeline.record(edit self, mark: Mark) {
   claim if mark == :sample { @checks == old @checks }
   claim if mark is :sample | :supplied_target { @needs_correction == old @needs_correction }
 
+  // Nor does a control.
+  claim if mark is :control(_, _) and old @needs_correction { @needs_correction }
+
   // A new sample waits, unless the assay is stopped.
   claim if mark == :sample {
     @standing(old @marks.size)
