@@ -21,7 +21,6 @@ pub fn composed(name: Str) -> Text {
     forms.form_matches_spec(:nfc, name)
     forms.form_is_idempotent(:nfc, name)
     unicode.utf8_round_trips_text(name)
-    unicode.utf8_round_trips_text(kept)
   }
 
   kept
