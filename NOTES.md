@@ -53,8 +53,8 @@ None.
 - A sample's name belongs to its assay, so S1 can be released for glucose and waiting for protein.
 - In a file, names are single words, and any kind of space ends a word. A plan file refuses the same
   invisible characters as a log, and either allows them in a comment.
-- In an event, a tab counts as a space, so a name may have one. A lot or a material is printed as the
-  event spelled it.
+- In an event, a tab counts as a space, so a name may have one. A lot or a material is printed as
+  the event spelled it.
 - In a log, a sample's value and a flag's reason are each any one word, and are printed as they were
   written, but with their accents composed. Printing leaves out the direction marks U+200E, U+200F
   and U+061C, which only a library caller can give.

@@ -93,9 +93,9 @@ other control, so a good one can hide a failure across levels. Low at +2.5 SD an
 goes for `2-2s`.
 
 So among the controls that are due, the next steps put warned levels last, with each group in the
-plan's order. A level is warned here if its latest control drew a warning, and no failed control, lot
-change, recalibration or supplied target has come since. While a correction is needed, and after a
-rerun, the controls are in the plan's order.
+plan's order. A level is warned here if its latest control drew a warning, and no failed control,
+lot change, recalibration or supplied target has come since. While a correction is needed, and after
+a rerun, the controls are in the plan's order.
 
 ## A spoiled sample
 If the controls are fine and one measurement isn't, flag it, with any one word for the reason:
@@ -233,8 +233,8 @@ Only tested:
 - The printed report, and the order of the samples in each list. A separate, slow model checks those
   on random logs, for one to four levels. It doesn't check how steps are worded, or any reason for a
   rerun other than a flag.
-- That a caller's text, of any length, adds no line to the report or to a refusal's message.
 - The counts, order and spelling in the list of trials, which that model checks too.
+- That a caller's text, of any length, adds no line to the report or to a refusal's message.
 - That taking the trials out of a whole log that adopts nothing loses only the Trials section.
 - That taking the flags out of a whole log changes no other sample, trial, verdict or status later.
 - That following the next steps, with good controls, releases every sample, for one to four levels.
