@@ -1,4 +1,5 @@
 // What the lab supplies for each assay: its controls' targets, and its rules.
+import unicode
 import ./names
 import ./printing { on_one_line }
 import ./rules { Rule, Target }
@@ -65,5 +66,9 @@ pub fn Plan.new(name: Str, take levels: List<Level>, take rules: List<Rule>) -> 
 }
 
 fn with_composed_names(levels: [Level]) -> List<Level> {
+  claim result.size == levels.size and every at, level in levels {
+    result[at].name == unicode.nfc_spec(level.name) and result[at].target == level.target
+  }
+
   levels.map(level => Level { ..level, name: names.composed(level.name) })
 }
