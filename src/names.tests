@@ -3,7 +3,7 @@ import random
 import unicode
 import ./assay { Event, Refusal, Sample }
 import ./helpers { high, low, story_log, story_plan }
-import ./lab { Lab, RepeatedAssay }
+import ./lab { Lab, RepeatedAssay, UnknownAssay }
 import ./lines { LineError }
 import ./log_file
 import ./plan { Level, Plan }
@@ -73,6 +73,18 @@ test "an event's value and reason keep their own spelling" {
   bench.record("glucose", :flag("S1", in_parts))
   expect bench.assays["glucose"].sample("S1")
     == Sample { name: "S1", value: in_parts, standing: :rerun(:flagged(in_parts)) }
+}
+
+test "an event respells a sample's name, and nothing else" {
+  var bench = lab_after("good")
+  bench.record("glucose", :sample(in_parts, "cafe\u{301}"))
+  bench.record("glucose", :flag(in_parts, "he\u{301}molyse"))
+  expect bench.assays["glucose"].lists().rerun
+    == [Sample { name: whole, value: "cafe\u{301}", standing: :rerun(:flagged("he\u{301}molyse")) }]
+
+  bench.record("glucose", :lot_change(in_parts))
+  expect bench.assays["glucose"].lot == in_parts
+  expect bench.record("glucose", :lot_change("R\u{c9}MY")) fails Refusal(:same_lot(_))
 }
 
 // Ways to type the same three names. The first way is the one that's kept.
@@ -242,6 +254,14 @@ test "a refusal says what's wrong with the name, in any event that has one" {
   for event in events_named(name) + [Event.flag(name, "clot"), Event.adoption("low", name)] {
     expect problem_with_event(edit bench, "glucose", event) == message
   }
+}
+
+test "an event is refused for its assay first, then for a name, and then for its level" {
+  var bench = lab_after("good")
+  expect bench.record("urea", :sample("", "5.4")) fails UnknownAssay { name: "urea" }
+  expect bench.record("glucose", :trial("mid", "", 5)) fails Refusal(:illegible_name(:blank))
+  expect bench.record("glucose", :adoption("mid", " ")) fails Refusal(:illegible_name(:blank))
+  expect bench.record("glucose", :adoption("mid", "M")) fails Refusal(:unknown_level("mid"))
 }
 
 test "plain text needs none of the checks that it skips" {

@@ -77,6 +77,11 @@ test "a line break in a flag's long reason adds no row" {
     == ["  To be rerun", "    S1  5.4  flagged: {letters}\u{fffd}S7  1.0", "  Next steps"]
 }
 
+test "a direction mark in a value is left out, and a tab shows as U+FFFD" {
+  bench = lab_after([low(), high(), :sample("S1", "a\u{200e}b\tc")])
+  expect render(bench).lines()[2] == "    S1  ab\u{fffd}c"
+}
+
 test "a line break in an assay's name stays in its heading" {
   read = plan_file.parse(one_level)[0]
   bench = Lab.new([Plan.new(forged_row, read.levels, read.rules)])
