@@ -14,7 +14,6 @@ import ./src/report
 import ./src/rules
 import ./src/steps
 import ./src/timeline
-import ./src/trials
 
 // What the lab supplies.
 pub type Plan = plan.Plan
@@ -39,7 +38,7 @@ pub type Control = assay.Control
 pub type Reading = rules.Reading
 pub type Judgment = chart.Judgment
 pub type Verdict = timeline.Verdict
-pub type TrialCounts = trials.TrialCounts
+pub type TrialCounts = assay.TrialCounts
 pub type TargetChange = assay.TargetChange
 pub type TargetSource = assay.TargetSource
 pub type Lists = assay.Lists

@@ -1,0 +1,142 @@
+// An assay's samples: measuring them, flagging them and sorting them into the three lists.
+part of assay
+
+// A sample's latest measurement, its position on the timeline and the reason for any flag on it.
+pub data Measurement { value: Text, position: Size, flag: Text? = none }
+
+pub data Sample { name: Text, value: Text, standing: Standing }
+
+// Each list is in the order in which its samples were first measured.
+pub data Lists { released: List<Sample>, waiting: List<Sample>, rerun: List<Sample> }
+
+// Returns none if the sample hasn't been measured.
+pub fn Assay.sample(self, name: Str) -> Sample? {
+  spec key = names.composed(name)
+
+  claim (result is none) == not @measurements.has(key)
+  claim if @measurements.get(key) is some(latest) {
+    result == Sample { name: key, value: latest.value, standing: @expected_standing(latest) }
+  }
+
+  // No caller is told that a flagged measurement is released, or that it may yet be.
+  claim if @measurements.get(key)?.flag is not none { result?.standing is some(:rerun(_)) }
+
+  // No caller is told that a result is released unless accepted controls lie on both sides of it.
+  claim if result?.standing == :released and @measurements.get(key) is some(latest) {
+    every level in 0..@plan.levels.size {
+      timeline.is_accepted_before(@timeline.marks, level, latest.position)
+        and timeline.is_accepted_after(@timeline.marks, level, latest.position)
+    }
+  }
+
+  // Nor if it was measured on a lot that had failed since the last recalibration.
+  claim if result?.standing == :released and @measurements.get(key) is some(latest) {
+    not timeline.follows_failure_on_its_lot(@timeline.marks, latest.position)
+  }
+
+  kept = names.composed(name)
+  @describe(kept, try @measurements.get(kept))
+}
+
+internal spec fn Assay.expected_standing(self, latest: Measurement) -> Standing {
+  match latest.flag {
+    some(reason) => :rerun(:flagged(reason))
+    none => @timeline.standing(latest.position)
+  }
+}
+
+fn Assay.describe(self, name: Str, measurement: Measurement) -> Sample {
+  Sample { name, value: measurement.value, standing: @standing(measurement) }
+}
+
+// A flag stands, whatever the controls go on to say about the measurement's position.
+fn Assay.standing(self, measurement: Measurement) -> Standing {
+  reason = measurement.flag else return @timeline.standing(measurement.position)
+  :rerun(:flagged(reason))
+}
+
+pub fn Assay.lists(self) -> Lists {
+  // Every sample is in exactly one list, once, and nothing else is in any.
+  claim every name: Text {
+    times_listed(result.released, name)
+        + times_listed(result.waiting, name)
+        + times_listed(result.rerun, name)
+      == if @measurements.has(name) { 1 } else { 0 }
+  }
+
+  // It's listed under its own standing, with its latest value.
+  claim every listed in result.released {
+    @sample(listed.name) == listed and listed.standing == :released
+  }
+
+  claim every listed in result.waiting {
+    @sample(listed.name) == listed and listed.standing == :waiting
+  }
+
+  claim every listed in result.rerun {
+    @sample(listed.name) == listed and listed.standing is :rerun(_)
+  }
+
+  // The next steps rely on these to show that nothing is asked for without cause.
+  claim every listed in result.waiting {
+    @measurements.get(listed.name) is some(latest) and @expected_standing(latest) == :waiting
+  }
+
+  claim every listed in result.rerun {
+    @measurements.get(listed.name) is some(latest) and @expected_standing(latest) == listed.standing
+  }
+
+  // No sample is missing from the list for its standing.
+  claim every name, measurement in @measurements {
+    match @expected_standing(measurement) {
+      :released => result.released.any(listed => listed.name == name)
+      :waiting => result.waiting.any(listed => listed.name == name)
+      :rerun(_) => result.rerun.any(listed => listed.name == name)
+    }
+  }
+
+  var lists = Lists { released: [], waiting: [], rerun: [] }
+  for name, measurement in @measurements {
+    sample = @describe(name, measurement)
+    match sample.standing {
+      :released => lists.released.push(sample)
+      :waiting => lists.waiting.push(sample)
+      :rerun(_) => lists.rerun.push(sample)
+    }
+  }
+
+  lists
+}
+
+spec fn times_listed(list: [Sample], name: Str) -> Int { list.count(sample => sample.name == name) }
+
+fn Assay.measure_sample(edit self, name: Str, value: Str) fails Refusal {
+  proved require names.is_composed(name) and names.is_legible(name)
+
+  claim every other: Text {
+    other == name or @measurements.get(other) == (old @measurements).get(other)
+  }
+
+  // Otherwise a mistyped name would silently replace another sample's good result.
+  if @measurements.get(name) is some(earlier) and @standing(earlier) is not :rerun(_) {
+    fail :already_measured(name)
+  }
+
+  @measurements[name] = Measurement { value, position: @timeline.marks.size }
+  @timeline.record(:sample)
+}
+
+fn Assay.flag_sample(edit self, name: Str, reason: Str) fails Refusal {
+  measurement = @measurements.get(name) else fail :unknown_sample(name)
+  match @standing(measurement) {
+    :released => fail :already_released(name)
+    :waiting => @measurements[name] = Measurement { ..measurement, flag: reason }
+    :rerun(_) => {}
+  }
+}
+
+// Apart from the other measurements, all that can differ is the flag on this one.
+spec fn Assay.has_only_flagged(self, before: Assay, name: Str) -> Bool {
+  identical(self, Assay { ..before, measurements: @measurements })
+    and @measurements.get(name)?.position == before.measurements.get(name)?.position
+}
