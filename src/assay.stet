@@ -224,23 +224,11 @@ pub fn Assay.record(edit self, event: Event) fails Refusal {
   match event.with_composed_names() {
     :control(level, value) => @measure_control(level, value)
     :sample(name, value) => @measure_sample(legible(name), value)
-    :lot_change(lot) => {
-      _ = legible(lot)
-
-      // Otherwise naming the lot again would pass for correcting a failure.
-      if @lot is some(in_use) and unicode.name_key(in_use) == unicode.name_key(lot) {
-        fail :same_lot(in_use)
-      }
-
-      @change_setup(new_lot: lot)
-    }
-    :recalibration => @change_setup(new_lot: none)
+    :lot_change(lot) => @change_lot(legible(lot))
+    :recalibration => @recalibrate()
     :trial(level, material, value) => @measure_trial(level, legible(material), value)
     :adoption(level, material) => @adopt(level, legible(material))
-    :supplied_target(level, target) => {
-      @change_target(@level_named(level), target, :supplied)
-      @timeline.record(:supplied_target)
-    }
+    :supplied_target(level, target) => @supply_target(level, target)
     :flag(name, reason) => @flag_sample(legible(name), reason)
   }
 }

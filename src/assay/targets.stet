@@ -17,6 +17,11 @@ pub fn Assay.target(self, name: Str) -> Target? {
   @targets[@level_named(names.composed(name)) catch _ { return none }]
 }
 
+fn Assay.supply_target(edit self, level: Str, target: Target) fails Refusal {
+  @change_target(@level_named(level), target, :supplied)
+  @timeline.record(:supplied_target)
+}
+
 // The chart is left alone. Each reading keeps its own target, so patterns carry on across this.
 fn Assay.change_target(edit self, level: Size, target: Target, source: TargetSource) {
   require level < @plan.levels.size
