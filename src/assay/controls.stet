@@ -4,6 +4,10 @@ part of assay
 pub data Control { level: Text, reading: Reading, judgment: Judgment }
 
 fn Assay.measure_control(edit self, name: Str, value: Amount) fails Refusal {
+  claim succeeds == @has_level(name)
+  claim if succeeds { @has_judged(old self, name, value) }
+  claim if old @timeline.needs_correction { @timeline.needs_correction }
+
   // A control that's past a single-control limit, such as 1-3s, is never accepted, whatever came
   // before it. If that's a rejection limit, the assay stops.
   claim if succeeds and @controls.last() is some(control) {
@@ -16,23 +20,6 @@ fn Assay.measure_control(edit self, name: Str, value: Amount) fails Refusal {
     }
   }
 
-  claim if succeeds and @controls.last() is some(control) {
-    every rule in @plan.rules {
-      if rule.pattern is :shift(shift) and @has_run(name, shift.count, shift.limit) {
-        control.judgment.verdict != :accepted
-          and (rule.severity == :warn or @timeline.needs_correction)
-      }
-    }
-  }
-
-  claim if succeeds {
-    @timeline.marks.last() is some(mark)
-      and @timeline.marks == old @timeline.marks + [mark]
-      and @is_mark_of(:control(name, value), mark)
-  }
-
-  claim if old @timeline.needs_correction { @timeline.needs_correction }
-
   level = @level_named(name)
   reading = Reading { value, target: @targets[level] }
   judgment = @chart.add(level, reading, @plan.rules)
@@ -44,6 +31,35 @@ fn Assay.measure_control(edit self, name: Str, value: Amount) fails Refusal {
 
   @timeline.record(:control(level, judgment.verdict))
   @controls.push(Control { level: name, reading, judgment })
+}
+
+// The control is on record, and was judged by the plan's rules against its level's latest target.
+spec fn Assay.has_judged(self, before: Assay, name: Str, value: Amount) -> Bool {
+  control = @controls.last() else return false
+  some(:control(level, verdict)) = @timeline.marks.last() else return false
+  known = @plan.levels.get(level) else return false
+
+  identical(self, Assay { ..before, controls: @controls, chart: @chart, timeline: @timeline })
+    and @controls == before.controls + [control]
+    and @has_marked(before, :control(level, verdict))
+    and known.name == name
+    and control.level == name
+    and control.reading == Reading { value, target: latest_target(@target_changes, known) }
+    and control.judgment.verdict == verdict
+    and @chart.all_levels.last() == control.reading
+    and @chart.is_right(control.judgment, level, @plan.rules)
+    and @heeds_runs(control)
+}
+
+// A control that completes a run, such as two high in a row or ten on one side, is never accepted.
+// If that breaks a rejection rule, the assay stops until it's corrected.
+spec fn Assay.heeds_runs(self, latest: Control) -> Bool {
+  every rule in @plan.rules {
+    if rule.pattern is :shift(shift) and @has_run(latest.level, shift.count, shift.limit) {
+      latest.judgment.verdict != :accepted
+        and (rule.severity == :warn or @timeline.needs_correction)
+    }
+  }
 }
 
 spec fn since_correction(controls: [Control], marks: [Mark]) -> [Control] {

@@ -1,4 +1,4 @@
-// The things that can happen to an assay.
+// The things that can happen to an assay, and the one way to record them.
 part of assay
 
 // A sample's value is only passed on, so it can be any text, such as "5.40", "<0.1" or "positive".
@@ -12,40 +12,63 @@ pub type Event =
   | supplied_target(level: Text, target: Target)
   | flag(sample: Text, reason: Text)
 
-// Lots and materials are left as they're typed, since they're compared by their keys.
-fn Event.with_composed_names(self) -> Event {
-  claim result.level_or_sample() == @level_or_sample().map(name => names.composed(name))
-  claim if result.level_or_sample() == @level_or_sample() { result == self }
+// Records the next thing that happened. A level's or a sample's name is composed first. Lots and
+// materials are left as they're typed, since they're compared by their keys.
+//
+// Each term in these claims is defined beside the method that it describes.
+pub fn Assay.record(edit self, event: Event) fails Refusal {
+  spec before = old self
 
-  match self {
-    :control(level, value) => :control(names.composed(level), value)
-    :sample(name, value) => :sample(names.composed(name), value)
-    :lot_change(_) | :recalibration => self
-    :trial(level, material, value) => :trial(names.composed(level), material, value)
-    :adoption(level, material) => :adoption(names.composed(level), material)
-    :supplied_target(level, target) => :supplied_target(names.composed(level), target)
-    :flag(name, reason) => :flag(names.composed(name), reason)
+  // An event is refused only for cause, and then it changes nothing.
+  claim succeeds == match event {
+    :control(level, _) | :supplied_target(level, _) => before.has_level(composed(level))
+    :sample(name, _) => before.can_measure(composed(name))
+    :flag(name, _) => before.can_flag(composed(name))
+    :lot_change(lot) => before.can_change_lot(lot)
+    :recalibration => true
+    :trial(level, material, _) => before.can_trial(composed(level), material)
+    :adoption(level, material) => before.can_adopt(composed(level), material)
+  }
+
+  claim if fails { identical(self, before) }
+
+  // Otherwise it's recorded just as the caller gave it, apart from the spelling of that one name.
+  claim if succeeds {
+    match event {
+      :control(level, value) => @has_judged(before, composed(level), value)
+      :sample(name, value) => @has_measured(before, composed(name), value)
+      :flag(name, reason) => @has_flagged(before, composed(name), reason)
+      :lot_change(lot) => @has_changed_lot(before, lot)
+      :recalibration => @has_recalibrated(before)
+      :trial(level, material, value) => @has_added_trial(before, composed(level), material, value)
+      :adoption(level, material) => @has_adopted(before, composed(level), material)
+      :supplied_target(level, target) => @has_supplied(before, composed(level), target)
+    }
+  }
+
+  // No control is ever struck from the record, or judged again.
+  claim @controls.starts_with(before.controls)
+
+  // What was released or counted stays so, and so does what was lost.
+  claim @timeline.settled.starts_with(before.timeline.settled)
+
+  // No event loses a sample, or lets a failure off without a correction.
+  claim @keeps_samples(before, event)
+  claim @keeps_failure(before, event)
+
+  match event {
+    :control(level, value) => @measure_control(composed(level), value)
+    :sample(name, value) => @measure_sample(composed(name), value)
+    :flag(name, reason) => @flag_sample(composed(name), reason)
+    :lot_change(lot) => @change_lot(lot)
+    :recalibration => @recalibrate()
+    :trial(level, material, value) => @measure_trial(composed(level), material, value)
+    :adoption(level, material) => @adopt(composed(level), material)
+    :supplied_target(level, target) => @supply_target(composed(level), target)
   }
 }
 
-spec fn Event.level_or_sample(self) -> Text? {
-  match self {
-    :control(name, _) | :trial(name, _, _) | :adoption(name, _) | :supplied_target(name, _) => name
-    :sample(name, _) | :flag(name, _) => name
-    :lot_change(_) | :recalibration => none
-  }
-}
-
-spec fn Event.has_legible_name(self) -> Bool {
-  match self {
-    :lot_change(name) | :sample(name, _) | :flag(name, _) => names.is_legible(name)
-    :trial(_, material, _) | :adoption(_, material) => names.is_legible(material)
-    :control(_, _) | :recalibration | :supplied_target(_, _) => true
-  }
-}
-
-// Returns the name, unless it's blank or hides something.
-fn legible(name: Str) -> Str fails Refusal {
-  if names.problem_with(name) is some(problem) { fail :illegible_name(problem) }
-  name
+// The timeline was told just this, so its claims hold of the real events.
+spec fn Assay.has_marked(self, before: Assay, mark: Mark) -> Bool {
+  @timeline.marks == before.timeline.marks + [mark]
 }

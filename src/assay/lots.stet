@@ -2,9 +2,11 @@
 part of assay
 
 fn Assay.change_lot(edit self, lot: Str) fails Refusal {
-  proved require names.is_legible(lot)
-
+  claim succeeds == (old self).can_change_lot(lot)
+  claim if succeeds { @has_changed_lot(old self, lot) }
   claim if old @timeline.needs_correction and old @lot is none { @timeline.needs_correction }
+
+  check_legible(lot)
 
   // Otherwise naming the lot again would pass for correcting a failure.
   key = unicode.name_key(lot)
@@ -14,7 +16,11 @@ fn Assay.change_lot(edit self, lot: Str) fails Refusal {
   record_change(edit @timeline, edit @chart, :lot_change(key))
 }
 
-fn Assay.recalibrate(edit self) { record_change(edit @timeline, edit @chart, :recalibration) }
+fn Assay.recalibrate(edit self) {
+  claim @has_recalibrated(old self)
+
+  record_change(edit @timeline, edit @chart, :recalibration)
+}
 
 // Only the first correction after a failed control starts a new chart. If every change did, a lab
 // that recalibrates each morning would never see a long run on one side.
@@ -22,4 +28,29 @@ fn record_change(edit history: Timeline, edit recent: Chart, change: Mark) {
   had_new_failure = history.has_new_failure
   history.record(change)
   if had_new_failure and not history.has_new_failure { recent = Chart.new(recent.by_level.size) }
+}
+
+spec fn Assay.can_change_lot(self, lot: Str) -> Bool {
+  is_in_use = @lot is some(in_use) and unicode.name_key(in_use) == unicode.name_key(lot)
+  names.is_legible(lot) and not is_in_use
+}
+
+spec fn Assay.has_changed_lot(self, before: Assay, lot: Str) -> Bool {
+  identical(self, Assay { ..before, lot: @lot, chart: @chart, timeline: @timeline })
+    and @lot == lot
+    and @has_marked(before, :lot_change(unicode.name_key(lot)))
+}
+
+spec fn Assay.has_recalibrated(self, before: Assay) -> Bool {
+  identical(self, Assay { ..before, chart: @chart, timeline: @timeline })
+    and @has_marked(before, :recalibration)
+}
+
+// Nothing corrects a failure but a recalibration, or an event that really changes the lot. Naming
+// the first lot doesn't show that it has changed.
+spec fn Assay.keeps_failure(self, before: Assay, event: Event) -> Bool {
+  is_another_lot = event is :lot_change(_) and before.lot is not none and @lot != before.lot
+  if before.timeline.needs_correction and event != :recalibration and not is_another_lot {
+    @timeline.needs_correction and @status() == :stopped
+  }
 }

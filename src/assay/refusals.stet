@@ -29,3 +29,7 @@ pub Refusal is Shown {
     })
   }
 }
+
+fn check_legible(name: Str) fails Refusal {
+  if names.problem_with(name) is some(problem) { fail :illegible_name(problem) }
+}

@@ -11,7 +11,7 @@ pub data Lists { released: List<Sample>, waiting: List<Sample>, rerun: List<Samp
 
 // Returns none if the sample hasn't been measured.
 pub fn Assay.sample(self, name: Str) -> Sample? {
-  spec key = names.composed(name)
+  spec key = composed(name)
 
   claim (result is none) == not @measurements.has(key)
   claim if @measurements.get(key) is some(latest) {
@@ -34,7 +34,7 @@ pub fn Assay.sample(self, name: Str) -> Sample? {
     not timeline.follows_failure_on_its_lot(@timeline.marks, latest.position)
   }
 
-  kept = names.composed(name)
+  kept = composed(name)
   @describe(kept, try @measurements.get(kept))
 }
 
@@ -111,11 +111,12 @@ pub fn Assay.lists(self) -> Lists {
 spec fn times_listed(list: [Sample], name: Str) -> Int { list.count(sample => sample.name == name) }
 
 fn Assay.measure_sample(edit self, name: Str, value: Str) fails Refusal {
-  proved require names.is_composed(name) and names.is_legible(name)
+  proved require names.is_composed(name)
 
-  claim every other: Text {
-    other == name or @measurements.get(other) == (old @measurements).get(other)
-  }
+  claim succeeds == (old self).can_measure(name)
+  claim if succeeds { @has_measured(old self, name, value) }
+
+  check_legible(name)
 
   // Otherwise a mistyped name would silently replace another sample's good result.
   if @measurements.get(name) is some(earlier) and @standing(earlier) is not :rerun(_) {
@@ -126,7 +127,27 @@ fn Assay.measure_sample(edit self, name: Str, value: Str) fails Refusal {
   @timeline.record(:sample)
 }
 
+spec fn Assay.can_measure(self, name: Str) -> Bool {
+  is_taken =
+    @measurements.get(name) is some(earlier) and @expected_standing(earlier) is :released | :waiting
+  names.is_legible(name) and not is_taken
+}
+
+// A new measurement takes the newest position, so earlier controls can't release it. It has no
+// flag.
+spec fn Assay.has_measured(self, before: Assay, name: Str, value: Str) -> Bool {
+  identical(self, Assay { ..before, measurements: @measurements, timeline: @timeline })
+    and @keeps_other_measurements(before, name)
+    and @measurements.get(name)
+      == Measurement { value, position: before.timeline.marks.size, flag: none }
+    and @has_marked(before, :sample)
+}
+
 fn Assay.flag_sample(edit self, name: Str, reason: Str) fails Refusal {
+  claim succeeds == (old self).can_flag(name)
+  claim if succeeds { @has_flagged(old self, name, reason) }
+
+  check_legible(name)
   measurement = @measurements.get(name) else fail :unknown_sample(name)
   match @standing(measurement) {
     :released => fail :already_released(name)
@@ -135,8 +156,39 @@ fn Assay.flag_sample(edit self, name: Str, reason: Str) fails Refusal {
   }
 }
 
-// Apart from the other measurements, all that can differ is the flag on this one.
-spec fn Assay.has_only_flagged(self, before: Assay, name: Str) -> Bool {
+spec fn Assay.can_flag(self, name: Str) -> Bool {
+  names.is_legible(name)
+    and @measurements.get(name) is some(latest)
+    and @expected_standing(latest) != :released
+}
+
+// A waiting sample gains the flag, and keeps its value and its position. Nothing else changes, so
+// no other sample does, and no trial, verdict or status.
+spec fn Assay.has_flagged(self, before: Assay, name: Str, reason: Str) -> Bool {
+  earlier = before.measurements.get(name) else return false
+  was_waiting = before.expected_standing(earlier) == :waiting
+
   identical(self, Assay { ..before, measurements: @measurements })
-    and @measurements.get(name)?.position == before.measurements.get(name)?.position
+    and @keeps_other_measurements(before, name)
+    and @measurements.get(name)
+      == if was_waiting { Measurement { ..earlier, flag: reason } } else { earlier }
+}
+
+// No other sample appears, gains or loses a flag, or moves to another place among the controls.
+spec fn Assay.keeps_other_measurements(self, before: Assay, name: Str) -> Bool {
+  every other: Text {
+    other == name or @measurements.get(other) == before.measurements.get(other)
+  }
+}
+
+// No sample is lost. A released one never changes, and a suspect one only by being rerun.
+spec fn Assay.keeps_samples(self, before: Assay, event: Event) -> Bool {
+  every name, earlier in before.measurements {
+    @measurements.get(name) is some(latest) and match before.expected_standing(earlier) {
+      :released => latest == earlier and @expected_standing(latest) == :released
+      :waiting => latest.value == earlier.value
+      :rerun(reason) => (latest == earlier and @expected_standing(latest) == :rerun(reason))
+        or (event is :sample(given, _) and unicode.nfc_spec(given) == name)
+    }
+  }
 }

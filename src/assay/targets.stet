@@ -9,17 +9,34 @@ pub data TargetChange { first_control: Int, level: Text, target: Target, source:
 // Returns the target by which the level's next control will be judged, or none for an unknown
 // level.
 pub fn Assay.target(self, name: Str) -> Target? {
-  claim (result is none) == not @has_level(names.composed(name))
+  claim (result is none) == not @has_level(composed(name))
   claim every level in @plan.levels {
-    if level.name == names.composed(name) { result == latest_target(@target_changes, level) }
+    if level.name == composed(name) { result == latest_target(@target_changes, level) }
   }
 
-  @targets[@level_named(names.composed(name)) catch _ { return none }]
+  @targets[@level_named(composed(name)) catch _ { return none }]
 }
 
 fn Assay.supply_target(edit self, level: Str, target: Target) fails Refusal {
+  claim succeeds == @has_level(level)
+  claim if succeeds { @has_supplied(old self, level, target) }
+
   @change_target(@level_named(level), target, :supplied)
   @timeline.record(:supplied_target)
+}
+
+// A supplied target stops the assay. It corrects no failure, and wipes out no pattern.
+spec fn Assay.has_supplied(self, before: Assay, level: Str, target: Target) -> Bool {
+  identical(self, Assay {
+    ..before,
+    targets: @targets,
+    target_changes: @target_changes,
+    timeline: @timeline,
+  })
+    and @has_changed_target(before, level, target, :supplied)
+    and @has_marked(before, :supplied_target)
+    and @status() == :stopped
+    and @timeline.needs_correction == before.timeline.needs_correction
 }
 
 // The chart is left alone. Each reading keeps its own target, so patterns carry on across this.
@@ -45,16 +62,16 @@ spec fn latest_target(changes: [TargetChange], level: Level) -> Target {
   }
 }
 
-// There's been just this change of target since the earlier ones, and no control since it.
-spec fn Assay.has_changed(
+// There's been just this one change of target, and no control since it.
+spec fn Assay.has_changed_target(
   self,
-  earlier: [TargetChange],
+  before: Assay,
   level: Str,
   target: Target,
   source: TargetSource,
 ) -> Bool {
   @target_changes.last() is some(change)
-    and @target_changes == earlier + [change]
+    and @target_changes == before.target_changes + [change]
     and change.first_control == @controls.size + 1
     and change.level == level
     and change.target == target

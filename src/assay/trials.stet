@@ -9,7 +9,7 @@ pub data Trial { value: Amount, position: Size }
 // Two materials are the same if their keys are equal.
 pub data MaterialKey { level: Text, material: Text }
 
-fn key_of(level: Str, material: Str) -> MaterialKey {
+fn material_key(level: Str, material: Str) -> MaterialKey {
   MaterialKey { level, material: unicode.name_key(material) }
 }
 
@@ -42,38 +42,49 @@ pub fn Assay.trials(self) -> List<TrialCounts> {
 }
 
 fn Assay.measure_trial(edit self, level: Str, name: Str, value: Amount) fails Refusal {
-  proved require names.is_legible(name)
+  claim succeeds == (old self).can_trial(level, name)
+  claim if succeeds { @has_added_trial(old self, level, name, value) }
 
-  claim if succeeds { @has_added(old self, level, name, value) }
-  claim every key: MaterialKey {
-    key == key_of(level, name) or @materials.get(key) == (old @materials).get(key)
-  }
-
-  claim @status() == (old self).status()
-  claim every other: Text { @sample(other) == (old self).sample(other) }
-
+  check_legible(name)
   _ = @level_named(level)
   position = @timeline.marks.size
   @timeline.record(:sample)
-  @materials.get_or_insert(key_of(level, name), Material {
+  @materials.get_or_insert(material_key(level, name), Material {
     level,
     name,
     first_position: position,
   }).trials.push(Trial { value, position })
 }
 
+spec fn Assay.can_trial(self, level: Str, name: Str) -> Bool {
+  names.is_legible(name) and @has_level(level)
+}
+
+// The trial joins its own material at the newest position. It changes no status and no sample,
+// corrects no failure and joins no pattern.
+spec fn Assay.has_added_trial(self, before: Assay, level: Str, name: Str, value: Amount) -> Bool {
+  key = material_key(level, name)
+  trial = Trial { value, position: before.timeline.marks.size }
+
+  identical(self, Assay { ..before, materials: @materials, timeline: @timeline })
+    and @keeps_other_materials(before, key)
+    and @unused_trials(level, name) == before.unused_trials(level, name) + [trial]
+    and @materials.get(key)?.name == (before.materials.get(key)?.name else name)
+    and @has_marked(before, :sample)
+    and @status() == before.status()
+    and @timeline.needs_correction == before.timeline.needs_correction
+    and every _, latest in @measurements {
+      @expected_standing(latest) == before.expected_standing(latest)
+    }
+}
+
 fn Assay.adopt(edit self, level_name: Str, name: Str) fails Refusal {
-  claim fails == not (old self).can_adopt(level_name, name)
-  claim if succeeds {
-    @has_adopted(old self, level_name, name) and not @materials.has(key_of(level_name, name))
-  }
+  claim succeeds == (old self).can_adopt(level_name, name)
+  claim if succeeds { @has_adopted(old self, level_name, name) }
 
-  claim every key: MaterialKey {
-    key == key_of(level_name, name) or @materials.get(key) == (old @materials).get(key)
-  }
-
+  check_legible(name)
   level = @level_named(level_name)
-  material = @materials.get(key_of(level_name, name)) else fail :too_few_trials(name, 0)
+  material = @materials.get(material_key(level_name, name)) else fail :too_few_trials(name, 0)
   values = material.counted_values(@timeline)
   prove values == @counted_values(level_name, name)
   if values.size < trials_needed { fail :too_few_trials(material.name, values.size) }
@@ -82,19 +93,70 @@ fn Assay.adopt(edit self, level_name: Str, name: Str) fails Refusal {
   deviation = Deviation.of(sd) else fail :zero_sd(material.name)
   target = Target { mean: statistics.mean(values), sd: deviation }
   @change_target(level, target, :trials(values.size, material.name))
-  @materials.swap_remove(key_of(level_name, name))
+  @materials.swap_remove(material_key(level_name, name))
+}
+
+spec fn Assay.can_adopt(self, level: Str, name: Str) -> Bool {
+  opaque
+
+  values = @counted_values(level, name)
+  names.is_legible(name)
+    and @has_level(level)
+    and values.size >= 20
+    and statistics.sd_is_at_least(values, 1)
+    and not statistics.sd_is_at_least(values, Int.max_value() + 1)
+}
+
+// An adoption sets a target, and uses up its own material. It leaves the timeline and the chart
+// alone, so it changes no status and no sample, corrects no failure and wipes out no pattern.
+spec fn Assay.has_adopted(self, before: Assay, level: Str, name: Str) -> Bool {
+  key = material_key(level, name)
+
+  identical(self, Assay {
+    ..before,
+    targets: @targets,
+    target_changes: @target_changes,
+    materials: @materials,
+  })
+    and @keeps_other_materials(before, key)
+    and not @materials.has(key)
+    and @has_target_from_trials(before, level, name)
+    and before.has_controls_around(before.counted_trials(level, name))
+}
+
+// The level's new target is the mean and SD of the trials that were counted before.
+spec fn Assay.has_target_from_trials(self, before: Assay, level: Str, name: Str) -> Bool {
+  opaque
+
+  values = before.counted_values(level, name)
+  @target_changes.last() is some(change)
+    and @has_changed_target(before, level, change.target, change.source)
+    and statistics.is_mean_of(values, change.target.mean)
+    and statistics.is_sd_of(values, change.target.sd)
+    and change.source is :trials(count, spelling)
+    and count == values.size
+    and before.materials.get(material_key(level, name))?.name == spelling
+}
+
+// Accepted controls of every level lie on both sides of each of these trials.
+spec fn Assay.has_controls_around(self, used: [Trial]) -> Bool {
+  every trial in used {
+    every level in 0..@plan.levels.size {
+      timeline.is_accepted_before(@timeline.marks, level, trial.position)
+        and timeline.is_accepted_after(@timeline.marks, level, trial.position)
+    }
+  }
+}
+
+spec fn Assay.keeps_other_materials(self, before: Assay, key: MaterialKey) -> Bool {
+  every other: MaterialKey {
+    other == key or @materials.get(other) == before.materials.get(other)
+  }
 }
 
 spec fn Assay.unused_trials(self, level: Str, name: Str) -> [Trial] {
-  material = @materials.get(key_of(level, name)) else return []
+  material = @materials.get(material_key(level, name)) else return []
   material.trials
-}
-
-spec fn Assay.has_added(self, before: Assay, level: Str, name: Str, value: Amount) -> Bool {
-  opaque
-
-  @unused_trials(level, name)
-    == before.unused_trials(level, name) + [Trial { value, position: before.timeline.marks.size }]
 }
 
 // Those in whose place a sample would have been released.
@@ -104,28 +166,4 @@ spec fn Assay.counted_trials(self, level: Str, name: Str) -> [Trial] {
 
 spec fn Assay.counted_values(self, level: Str, name: Str) -> [Amount] {
   @counted_trials(level, name).map(trial => trial.value)
-}
-
-spec fn Assay.can_adopt(self, level: Str, name: Str) -> Bool {
-  opaque
-
-  values = @counted_values(level, name)
-  @has_level(level)
-    and values.size >= 20
-    and statistics.sd_is_at_least(values, 1)
-    and not statistics.sd_is_at_least(values, Int.max_value() + 1)
-}
-
-// The level's new target is the mean and SD of the trials that were counted before.
-spec fn Assay.has_adopted(self, before: Assay, level: Str, name: Str) -> Bool {
-  opaque
-
-  values = before.counted_values(level, name)
-  @target_changes.last() is some(change)
-    and @has_changed(before.target_changes, level, change.target, change.source)
-    and statistics.is_mean_of(values, change.target.mean)
-    and statistics.is_sd_of(values, change.target.sd)
-    and change.source is :trials(count, spelling)
-    and count == values.size
-    and before.materials.get(key_of(level, name))?.name == spelling
 }
