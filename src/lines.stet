@@ -45,8 +45,8 @@ pub fn each_line(file: [u8], kind: FileKind, handle: fn(Line) fails LineError) {
 
     text = bytes.trim().utf8() else fail LineError { number, message: "the line isn't UTF-8" }
 
-    is_plain = names.is_plain(text)
-    if not is_plain and text.chars.any(names.is_unprintable) {
+    // Words end up on a terminal, and a lone CR in a comment could hide the control after it.
+    if not names.is_printable(text) {
       fail LineError { number, message: "the line has a character that can't be printed" }
     }
 
@@ -56,7 +56,7 @@ pub fn each_line(file: [u8], kind: FileKind, handle: fn(Line) fails LineError) {
     if words.is_empty() { continue }
 
     line = Line { number, words }
-    if not is_plain { line.check_visible() }
+    line.check_visible()
     handle(line)
   }
 }
@@ -68,13 +68,11 @@ fn words_of(text: Str) -> List<Str> {
   words
 }
 
-// An invisible character can't just be dropped, since a soft hyphen may stand for a minus sign.
+// The words of a printable line are never blank or unprintable, so that leaves one problem.
 fn Line.check_visible(self) {
   for word in @words {
-    for char in word.chars {
-      if names.is_invisible(char) {
-        fail @error("the line has an invisible character, {names.code_point(char)}")
-      }
+    if not names.is_plain(word) and names.problem_with(word) is some(:invisible(char)) {
+      fail @error("the line has an invisible character, {names.code_point(char)}")
     }
   }
 }

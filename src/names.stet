@@ -10,7 +10,8 @@ pub spec fn is_composed(name: Str) -> Bool {
   forms.normalize_spec(:nfc, utf8_chars(name)) == utf8_chars(name)
 }
 
-// Returns the spelling that's kept. Two names are the same if they have the same one.
+// Returns the spelling that's kept. Two assays, levels or samples are the same if their names have
+// the same one.
 pub fn composed(name: Str) -> Text {
   claim result == unicode.nfc_spec(name)
   claim is_composed(result)
@@ -24,6 +25,15 @@ pub fn composed(name: Str) -> Text {
   }
 
   kept
+}
+
+// Two lots, or two materials, are the same if their names have the same key. It disregards case,
+// spaces at either end and how an accent was typed, so that a failed lot can't pass for a new one.
+pub fn key(name: Str) -> Text {
+  // Other claims speak of this function, so they wouldn't notice a slip in it.
+  claim result == unicode.name_key(name)
+
+  unicode.name_key(name)
 }
 
 // Some of the name shows, and it hides nothing. It may have spaces and tabs, but no line break.
@@ -41,12 +51,14 @@ pub spec fn is_legible(name: Str) -> Bool {
 // Most text is printable ASCII, which has one spelling and hides nothing. This is quick to test.
 pub fn is_plain(text: Str) -> Bool { text.bytes.all(byte => byte is ' '..='~') }
 
-// Names end up on a terminal, and a lone CR in a comment could hide the control after it.
-pub fn is_unprintable(char: Char) -> Bool { char != '\t' and char.is_unsafe_to_print() }
+// Says whether a terminal could show all of the text, on one line.
+pub fn is_printable(text: Str) -> Bool { is_plain(text) or not text.chars.any(is_unprintable) }
+
+fn is_unprintable(char: Char) -> Bool { char != '\t' and char.is_unsafe_to_print() }
 
 // Unicode doesn't class the blank Braille pattern or the annotation marks as invisible, but they
-// show as nothing too.
-pub fn is_invisible(char: Char) -> Bool {
+// show as nothing too. None can just be dropped, since a soft hyphen may stand for a minus sign.
+fn is_invisible(char: Char) -> Bool {
   unicode.is_default_ignorable(char) or char is '\u{2800}' | '\u{fff9}'..='\u{fffb}'
 }
 

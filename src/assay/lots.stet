@@ -9,8 +9,8 @@ fn Assay.change_lot(edit self, lot: Str) fails Refusal {
   check_legible(lot)
 
   // Otherwise naming the lot again would pass for correcting a failure.
-  key = unicode.name_key(lot)
-  if @lot is some(in_use) and unicode.name_key(in_use) == key { fail :same_lot(in_use) }
+  key = names.key(lot)
+  if @lot is some(in_use) and names.key(in_use) == key { fail :same_lot(in_use) }
 
   @lot = lot
   record_change(edit @timeline, edit @chart, :lot_change(key))
@@ -31,14 +31,14 @@ fn record_change(edit history: Timeline, edit recent: Chart, change: Mark) {
 }
 
 spec fn Assay.can_change_lot(self, lot: Str) -> Bool {
-  is_in_use = @lot is some(in_use) and unicode.name_key(in_use) == unicode.name_key(lot)
+  is_in_use = @lot is some(in_use) and names.key(in_use) == names.key(lot)
   names.is_legible(lot) and not is_in_use
 }
 
 spec fn Assay.has_changed_lot(self, before: Assay, lot: Str) -> Bool {
   identical(self, Assay { ..before, lot: @lot, chart: @chart, timeline: @timeline })
     and @lot == lot
-    and @has_marked(before, :lot_change(unicode.name_key(lot)))
+    and @has_marked(before, :lot_change(names.key(lot)))
 }
 
 spec fn Assay.has_recalibrated(self, before: Assay) -> Bool {

@@ -10,7 +10,7 @@ pub data Trial { value: Amount, position: Size }
 pub data MaterialKey { level: Text, material: Text }
 
 fn material_key(level: Str, material: Str) -> MaterialKey {
-  MaterialKey { level, material: unicode.name_key(material) }
+  MaterialKey { level, material: names.key(material) }
 }
 
 // A material's trials that aren't used up. It has the spelling and the position of the first.
