@@ -23,45 +23,41 @@ pub fn Line.target(self, mean: Str, sd: Str) -> Target {
   Target { mean: @amount(mean), sd: deviation }
 }
 
-// Only in a log does a line with words need a line ending.
-pub type FileKind = plan | log
-
 // Passes on each line that has words.
-pub fn each_line(file: [u8], kind: FileKind, handle: fn(Line) fails LineError) {
-  ended_lines = file.count(byte => byte == '\n')
+pub fn each_line(file: [u8], handle: fn(Line) fails LineError) {
   var number = 0
-  for bytes in (file.strip_prefix(byte_order_mark) else file).split('\n') {
+  for bytes in without_byte_order_mark(file).split('\n') {
     number += 1
 
-    // A part of an event can read as a whole one, as "5." does for 5.8. This comes before the other
-    // checks, since the cut may be inside a character.
-    if kind == :log and number > ended_lines and not words_of(bytes.utf8_lossy()).is_empty() {
-      fail LineError {
-        number,
-        message: "the log may be cut off, since this line has no ending. "
-          + "If it's complete, end the line",
-      }
-    }
-
-    text = bytes.trim().utf8() else fail LineError { number, message: "the line isn't UTF-8" }
-
-    // Words end up on a terminal, and a lone CR in a comment could hide the control after it.
-    if not names.is_printable(text) {
-      fail LineError { number, message: "the line has a character that can't be printed" }
-    }
-
-    // Otherwise one name could pass for two, by a no-break space or by how an accent was typed.
-    composed = names.composed(text)
-    words = words_of(composed)
-    if words.is_empty() { continue }
-
-    line = Line { number, words }
+    // Otherwise one name could pass for two, by how an accent was typed.
+    text = names.composed(printable_text(bytes, number))
+    line = Line { number, words: words_of(text) }
     line.check_visible()
-    handle(line)
+    if not line.words.is_empty() { handle(line) }
   }
 }
 
-// A word that begins with # starts a comment.
+// Returns the file without its last line, if that has words and no line ending. The line needn't
+// be UTF-8, since the file may end inside a character.
+pub fn without_unended_line(file: [u8]) -> [u8] {
+  (only_line, later_line) = without_byte_order_mark(file).cut_last('\n')
+  last = later_line else only_line
+  if words_of(last.utf8_lossy()).is_empty() { file } else { file[..file.size - last.size] }
+}
+
+fn without_byte_order_mark(file: [u8]) -> [u8] { file.strip_prefix("\u{feff}") else file }
+
+// Words end up on a terminal, and a lone CR in a comment could hide the control after it.
+fn printable_text(line: [u8], number: Int) -> Str fails LineError {
+  text = line.trim().utf8() else fail LineError { number, message: "the line isn't UTF-8" }
+  if not names.is_printable(text) {
+    fail LineError { number, message: "the line has a character that can't be printed" }
+  }
+
+  text
+}
+
+// Any kind of space ends a word, and a word that begins with # starts a comment.
 fn words_of(text: Str) -> List<Str> {
   var words = unicode.words(text)
   if words.find_where(word => word.starts_with("#")) is some(comment) { words.truncate(comment) }
@@ -76,5 +72,3 @@ fn Line.check_visible(self) {
     }
   }
 }
-
-const byte_order_mark = "\u{feff}"

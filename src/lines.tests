@@ -2,7 +2,7 @@ import unicode
 
 fn numbered(file: [u8]) -> List<Text> {
   var found = List<Text>()
-  each_line(file, :plan, line => found.push("{line.number}:{line.words.join("|")}"))
+  each_line(file, line => found.push("{line.number}:{line.words.join("|")}"))
   found
 }
 

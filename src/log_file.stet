@@ -9,7 +9,17 @@ import ./rules { Amount }
 pub fn replay(edit into: Lab, file: [u8]) fails LineError {
   claim if succeeds { record_line never failed }
 
-  lines.each_line(file, :log, line => record_line(edit into, line))
+  whole = lines.without_unended_line(file)
+  lines.each_line(whole, line => record_line(edit into, line))
+
+  // A part of an event can read as a whole one, as "5." does for 5.8.
+  if whole.size < file.size {
+    fail LineError {
+      number: whole.count(byte => byte == '\n') + 1,
+      message: "the log may be cut off, since this line has no ending. "
+        + "If it's complete, end the line",
+    }
+  }
 }
 
 fn record_line(edit into: Lab, line: Line) fails LineError {

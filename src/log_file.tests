@@ -142,6 +142,13 @@ test "a lone CR can't hide an event in a last comment" {
   expect replay(edit bench, "lot a A\n# note\rcontrol a mid 99") fails LineError { number: 2, .. }
 }
 
+test "a byte order mark is no part of a first line that has no ending" {
+  var bench = Lab.new(plan_file.parse(two_assays))
+  expect replay(edit bench, "\u{feff}" + each("", "# note")) succeeds
+  expect replay(edit bench, "\u{feff}recalibrate a") fails LineError { number: 1, .. }
+  expect replay(edit bench, "\n\u{feff}") fails LineError { number: 2, .. }
+}
+
 // A log can have these lines in any order. Each @ stands for the line's number.
 table Row     | text: Str                             | has_event: Bool {
   good        | "control a mid 10"                    | true

@@ -14,7 +14,7 @@ type Draft { line_number: Int, levels: List<Level> = [], rules: List<Rule> = [] 
 
 pub fn parse(file: [u8]) -> List<Plan> fails LineError {
   var drafts = Map<Text, Draft>()
-  lines.each_line(file, :plan, line => {
+  lines.each_line(file, line => {
     if line.words is ["assay", name] {
       if drafts.has(name) { fail line.error("there's already an assay named {name}") }
       drafts[name] = Draft { line_number: line.number }
