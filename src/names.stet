@@ -29,12 +29,10 @@ pub fn composed(name: Str) -> Text {
 
 // Two lots, or two materials, are the same if their names have the same key. It disregards case,
 // spaces at either end and how an accent was typed, so that a failed lot can't pass for a new one.
-pub fn key(name: Str) -> Text {
-  // Other claims speak of this function, so they wouldn't notice a slip in it.
-  claim result == unicode.name_key(name)
+pub fn key(name: Str) -> Text { unicode.name_key(name) }
 
-  unicode.name_key(name)
-}
+// Claims use this in place of `key`, so that they'd notice a slip there.
+pub spec fn expected_key(name: Str) -> Text { unicode.name_key(name) }
 
 // Some of the name shows, and it hides nothing. It may have spaces and tabs, but no line break.
 pub spec fn is_legible(name: Str) -> Bool {

@@ -31,14 +31,14 @@ fn record_change(edit history: Timeline, edit recent: Chart, change: Mark) {
 }
 
 spec fn Assay.can_change_lot(self, lot: Str) -> Bool {
-  is_in_use = @lot is some(in_use) and names.key(in_use) == names.key(lot)
+  is_in_use = @lot is some(in_use) and names.expected_key(in_use) == names.expected_key(lot)
   names.is_legible(lot) and not is_in_use
 }
 
 spec fn Assay.has_changed_lot(self, before: Assay, lot: Str) -> Bool {
   identical(self, Assay { ..before, lot: @lot, chart: @chart, timeline: @timeline })
     and @lot == lot
-    and @has_marked(before, :lot_change(names.key(lot)))
+    and @has_marked(before, :lot_change(names.expected_key(lot)))
 }
 
 spec fn Assay.has_recalibrated(self, before: Assay) -> Bool {
