@@ -15,8 +15,8 @@ pub fn next_steps(subject: Assay) -> List<Step> {
   // then any reruns.
   claim result
     == correction(subject)
-      + due_controls(subject, subject.plan.levels.size, late: false)
-      + due_controls(subject, subject.plan.levels.size, late: true)
+      + due_controls(subject, subject.plan.levels.size, warned: false)
+      + due_controls(subject, subject.plan.levels.size, warned: true)
       + reruns(subject)
 
   // A lab is told that there's nothing to do only if that's so, and otherwise always has a step.
@@ -37,11 +37,12 @@ pub fn next_steps(subject: Assay) -> List<Step> {
   // A good repeat of a warned level could break up a pattern that the other levels would complete.
   var warned = List<Step>()
   for index, level in subject.plan.levels {
-    invariant steps == correction(subject) + due_controls(subject, index, late: false)
-    invariant warned == due_controls(subject, index, late: true)
+    invariant steps == correction(subject) + due_controls(subject, index, warned: false)
+    invariant warned == due_controls(subject, index, warned: true)
 
-    if not is_due(subject.timeline.checks[index], newest_waiting) { continue }
-    if subject.timeline.has_warning[index] and not subject.timeline.needs_correction {
+    check = subject.timeline.checks[index]
+    if not is_due(check, newest_waiting) { continue }
+    if check is :warned(_) {
       warned.push(:pass_control(level.name))
     } else {
       steps.push(:pass_control(level.name))
@@ -69,21 +70,23 @@ spec fn correction(subject: Assay) -> [Step] {
   if subject.timeline.needs_correction { [:correct] } else { [] }
 }
 
-// A step for each of the first `count` levels that's holding something up, among either those that
-// go last or the others.
-spec fn due_controls(subject: Assay, count: Int, late: Bool) -> [Step] {
+// A step for each of the first `count` levels that's holding something up, among either the warned
+// levels or the others.
+spec fn due_controls(subject: Assay, count: Int, warned: Bool) -> [Step] {
   claim if count <= subject.plan.levels.size {
     result.is_empty() == every index in 0..count {
-      not holds_up(subject, index) or goes_last(subject, index) != late
+      not holds_up(subject, index) or is_warned(subject, index) != warned
     }
   }
 
   level = subject.plan.levels.get(count - 1) else return []
-  is_listed = holds_up(subject, count - 1) and goes_last(subject, count - 1) == late
-  due_controls(subject, count - 1, late) + if is_listed { [:pass_control(level.name)] } else { [] }
+  is_listed = holds_up(subject, count - 1) and is_warned(subject, count - 1) == warned
+  due_controls(subject, count - 1, warned)
+    + if is_listed { [:pass_control(level.name)] } else { [] }
 }
 
-spec fn goes_last(subject: Assay, level: Int) -> Bool {
+// While a correction is needed, a warning doesn't count, since the correction will clear it.
+spec fn is_warned(subject: Assay, level: Int) -> Bool {
   not subject.timeline.needs_correction and timeline.is_under_warning(subject.timeline.marks, level)
 }
 

@@ -22,18 +22,19 @@ pub type RerunReason =
 
 pub type Standing = released | waiting | rerun(RerunReason)
 
-// A level is unchecked until one of its controls is accepted, and then follows its latest control.
-// A failure or a change makes every level unchecked again.
-pub type Check = unchecked | warned | accepted(position: Size)
+// What a level's latest control showed. A failure or a change makes every level unchecked again,
+// and they stay so while the assay needs a correction.
+pub type Check =
+  | unchecked
+  | warned(has_passed: Bool)  // It has passed if an earlier control was accepted.
+  | accepted(position: Size)
+
+// One of the level's controls has been accepted since it was unchecked.
+fn Check.has_passed(self) -> Bool { self is :accepted(_) | :warned(true) }
 
 pub type Timeline {
   pub readonly marks: List<Mark> = [],
   pub readonly checks: List<Check>,
-
-  // For each level, whether its latest control drew a warning, with no failure or change since. An
-  // unchecked level can have one too.
-  pub readonly has_warning: List<Bool>,
-
   pub readonly lot: Text? = none,  // The key of the last one named.
 
   // The lot in use has failed since the last recalibration.
@@ -80,7 +81,7 @@ pub type Timeline {
 
   // A waiting result already has its controls before it, and nothing has interrupted it since.
   claim not @settled.has(:waiting)
-  claim if @checks.has(:unchecked) { @settled.size == @marks.size }
+  claim if @checks.any(check => not check.has_passed()) { @settled.size == @marks.size }
   claim every position in @settled.size..@marks.size {
     not interrupts(@marks[position])
       and every level in 0..@checks.size { is_accepted_before(@marks, level, position) }
@@ -91,8 +92,7 @@ pub type Timeline {
 
   // The checks agree with what happened.
   claim every level, check in @checks {
-    (check != :unchecked)
-      == (not @needs_correction and is_accepted_before(@marks, level, @marks.size))
+    check.has_passed() == (not @needs_correction and is_accepted_before(@marks, level, @marks.size))
   }
   claim every level, check in @checks {
     if check is :accepted(at) { at < @marks.size and accepts(@marks[at], level) }
@@ -100,13 +100,14 @@ pub type Timeline {
   claim every level, check in @checks {
     match check {
       :unchecked => true
-      :warned => latest_if_accepted(@marks, level) is none
+      :warned(_) => latest_if_accepted(@marks, level) is none
       :accepted(at) => latest_if_accepted(@marks, level) == at
     }
   }
 
-  claim @has_warning.size == @checks.size
-    and every level, is_warned in @has_warning { is_warned == is_under_warning(@marks, level) }
+  claim every level, check in @checks {
+    (check is :warned(_)) == (not @needs_correction and is_under_warning(@marks, level))
+  }
 
   // Nothing is left waiting once it's confirmed.
   claim not is_confirmed(@marks, @checks.size, @settled.size)
@@ -237,16 +238,14 @@ pub spec fn controls_before_correction(marks: [Mark]) -> Int {
 pub fn Timeline.new(level_count: Size) -> Timeline {
   require level_count > 0
 
-  Timeline {
-    checks: List.filled(level_count, Check.unchecked),
-    has_warning: List.filled(level_count, false),
-  }
+  Timeline { checks: List.filled(level_count, Check.unchecked) }
 }
 
 pub fn Timeline.status(self) -> Status {
   claim result == status_after(@marks, @checks.size)
 
-  if @checks.has(:unchecked) { :stopped } else if @checks.has(:warned) { :warned } else { :trusted }
+  if not @checks.all(check => check.has_passed()) { return :stopped }
+  if @checks.any(check => check is :warned(_)) { :warned } else { :trusted }
 }
 
 pub fn Timeline.standing(self, position: Size) -> Standing { @settled.get(position) else :waiting }
@@ -325,18 +324,13 @@ pub fn Timeline.record(edit self, mark: Mark) {
       @needs_correction = true
       @has_new_failure = true
     }
-    :control(level, :warned) => if @checks[level] != :unchecked { @checks[level] = :warned }
+    :control(level, :warned) => if not @needs_correction {
+      @checks[level] = :warned(@checks[level].has_passed())
+    }
     :control(level, :accepted) => if not @needs_correction {
       @checks[level] = :accepted(position)
       @settled.grow_to(confirmed_until(@checks), :released)
     }
-  }
-
-  match mark {
-    :sample => {}
-    :control(_, :rejected) | :recalibration | :lot_change(_) | :supplied_target =>
-      @has_warning.fill(false)
-    :control(level, verdict) => @has_warning[level] = verdict == :warned
   }
 
   @marks.push(mark)
