@@ -43,8 +43,8 @@ pub type TargetChange = assay.TargetChange
 pub type TargetSource = assay.TargetSource
 pub type Lists = assay.Lists
 pub type Sample = assay.Sample
-pub type Standing = timeline.Standing
-pub type RerunReason = timeline.RerunReason
+pub type Standing = assay.Standing
+pub type RerunReason = assay.RerunReason
 pub type Step = steps.Step
 
 // What can go wrong.

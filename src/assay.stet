@@ -9,7 +9,7 @@ import ./plan { Level, Plan }
 import ./printing { on_one_line }
 import ./rules { Amount, Deviation, Limit, Reading, Target }
 import ./statistics
-import ./timeline { Mark, Standing, Status, Timeline }
+import ./timeline { Mark, Outcome, Status, Timeline }
 
 pub type Assay {
   pub readonly plan: Plan,  // This keeps the targets that the assay started with.
@@ -25,7 +25,7 @@ pub type Assay {
   claim @timeline.checks.size == @plan.levels.size and @chart.by_level.size == @plan.levels.size
   claim @timeline.lot == @lot.map(lot => names.expected_key(lot))
   claim every _, measurement in @measurements {
-    @timeline.marks.get(measurement.position) == :sample
+    @timeline.marks.get(measurement.position) == :sample_or_trial
   }
 
   // No sample is on record under two spellings of its name.

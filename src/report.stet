@@ -1,11 +1,11 @@
 // Writes a lab's standing for people to read.
 import unicode
-import ./assay { Assay, Sample, TargetChange, TrialCounts }
+import ./assay { Assay, RerunReason, Sample, TargetChange, TrialCounts }
 import ./lab { Lab }
 import ./printing { on_one_line }
 import ./rules { Amount, Reading }
 import ./steps { Step, next_steps }
-import ./timeline { RerunReason, Verdict }
+import ./timeline { Verdict }
 
 pub fn render(subject: Lab) -> Text {
   subject.assays.map((_, each_assay) => render_assay(each_assay)).join("\n")

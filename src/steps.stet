@@ -95,7 +95,7 @@ spec fn holds_up(subject: Assay, level: Int) -> Bool {
   some(:accepted(at)) = subject.timeline.checks.get(level) else return true
   any _, latest in subject.measurements {
     latest.flag is none
-      and subject.timeline.standing(latest.position) == :waiting
+      and subject.timeline.outcome(latest.position) == :waiting
       and latest.position > at
   }
 }

@@ -6,21 +6,18 @@ pub type Verdict = accepted | warned | rejected
 // One thing that happened. Two reagent lots are the same if their keys are equal.
 pub type Mark =
   | control(level: Size, verdict: Verdict)
-  | sample  // Or a trial, which gets the standing that a sample would have in its place.
+  | sample_or_trial  // A trial gets the outcome that a sample would have in its place.
   | recalibration
   | lot_change(key: Text)
   | supplied_target
 
 pub type Status = trusted | warned | stopped
 
-pub type RerunReason =
-  | measured_while_stopped
-  | control_failed
-  | setup_changed
-  | target_supplied
-  | flagged(reason: Text)  // A flag is on one measurement, so the timeline never gives this reason.
+// Why the controls can't vouch for a result.
+pub type Doubt = measured_while_stopped | control_failed | setup_changed | target_supplied
 
-pub type Standing = released | waiting | rerun(RerunReason)
+// What the controls say of a result at some position.
+pub type Outcome = released | waiting | suspect(Doubt)
 
 // What a level's latest control showed. A failure or a change makes every level unchecked again,
 // and they stay so while the assay needs a correction.
@@ -46,15 +43,15 @@ pub type Timeline {
   // A control has failed since the last correction. Going back to a failed lot doesn't set this.
   pub readonly has_new_failure: Bool = false,
 
-  // The standing of a sample at each position, as far as it's known. Results are always settled
+  // The outcome of a result at each position, as far as it's known. Results are always settled
   // oldest first, so this only grows, and those past its end are waiting.
-  pub readonly settled: List<Standing> = [],
+  pub readonly settled: List<Outcome> = [],
 }
   claim @checks.size > 0 and @settled.size <= @marks.size
 
   // A released result has an accepted control of every level before it and after it.
-  claim every position, standing in @settled {
-    if standing == :released {
+  claim every position, outcome in @settled {
+    if outcome == :released {
       every level in 0..@checks.size {
         is_accepted_before(@marks, level, position) and is_accepted_after(@marks, level, position)
       }
@@ -62,8 +59,8 @@ pub type Timeline {
   }
 
   // No result is released from a lot that had failed, unless the assay was recalibrated in between.
-  claim every position, standing in @settled {
-    if standing == :released { not follows_failure_on_its_lot(@marks, position) }
+  claim every position, outcome in @settled {
+    if outcome == :released { not follows_failure_on_its_lot(@marks, position) }
   }
 
   // A failure stands against its lot until a recalibration. While that lot is in use, every level
@@ -248,7 +245,7 @@ pub fn Timeline.status(self) -> Status {
   if @checks.any(check => check is :warned(_)) { :warned } else { :trusted }
 }
 
-pub fn Timeline.standing(self, position: Size) -> Standing { @settled.get(position) else :waiting }
+pub fn Timeline.outcome(self, position: Size) -> Outcome { @settled.get(position) else :waiting }
 
 pub fn Timeline.record(edit self, mark: Mark) {
   require if mark is :control(level, _) { level < @checks.size }
@@ -261,30 +258,32 @@ pub fn Timeline.record(edit self, mark: Mark) {
   claim if mark is :control(_, :accepted) {
     every waiting in old @settled.size..@marks.size {
       if @checks.all(check => check is :accepted(at) and at > waiting) {
-        @standing(waiting) == :released
+        @outcome(waiting) == :released
       }
     }
   }
 
-  // A sample changes no check, and neither it nor a target corrects a failure.
-  claim if mark == :sample { @checks == old @checks }
-  claim if mark is :sample | :supplied_target { @needs_correction == old @needs_correction }
+  // A result changes no check, and neither it nor a target corrects a failure.
+  claim if mark == :sample_or_trial { @checks == old @checks }
+  claim if mark is :sample_or_trial | :supplied_target {
+    @needs_correction == old @needs_correction
+  }
 
   // Nor does a control.
   claim if mark is :control(_, _) and old @needs_correction { @needs_correction }
 
-  // A new sample waits, unless the assay is stopped.
-  claim if mark == :sample {
-    @standing(old @marks.size)
-      == if (old self).status() == :stopped { :rerun(:measured_while_stopped) } else { :waiting }
+  // A new result waits, unless the assay is stopped.
+  claim if mark == :sample_or_trial {
+    @outcome(old @marks.size)
+      == if (old self).status() == :stopped { :suspect(:measured_while_stopped) } else { :waiting }
   }
 
   // It goes on waiting until there's a failure or a change, or it's confirmed.
   claim every waiting in old @settled.size..old @marks.size {
-    @standing(waiting) == match mark {
-      :control(_, :rejected) => :rerun(:control_failed)
-      :recalibration | :lot_change(_) => :rerun(:setup_changed)
-      :supplied_target => :rerun(:target_supplied)
+    @outcome(waiting) == match mark {
+      :control(_, :rejected) => :suspect(:control_failed)
+      :recalibration | :lot_change(_) => :suspect(:setup_changed)
+      :supplied_target => :suspect(:target_supplied)
       else => if is_confirmed(@marks, @checks.size, waiting) { :released } else { :waiting }
     }
   }
@@ -294,13 +293,13 @@ pub fn Timeline.record(edit self, mark: Mark) {
 
   position = @marks.size
   if @status() == :stopped {
-    @settled.grow_to(position + 1, :rerun(:measured_while_stopped))
+    @settled.grow_to(position + 1, :suspect(:measured_while_stopped))
   }
 
   match mark {
-    :sample => {}
+    :sample_or_trial => {}
     :recalibration | :lot_change(_) => {
-      @settled.grow_to(position + 1, :rerun(:setup_changed))
+      @settled.grow_to(position + 1, :suspect(:setup_changed))
       @checks = List.filled(@checks.size, Check.unchecked)
       if mark is :lot_change(lot) {
         // The first lot to be named may be the one that was in use all along.
@@ -315,11 +314,11 @@ pub fn Timeline.record(edit self, mark: Mark) {
       if not @needs_correction { @has_new_failure = false }
     }
     :supplied_target => {
-      @settled.grow_to(position + 1, :rerun(:target_supplied))
+      @settled.grow_to(position + 1, :suspect(:target_supplied))
       @checks = List.filled(@checks.size, Check.unchecked)
     }
     :control(_, :rejected) => {
-      @settled.grow_to(position + 1, :rerun(:control_failed))
+      @settled.grow_to(position + 1, :suspect(:control_failed))
       @checks = List.filled(@checks.size, Check.unchecked)
       @needs_correction = true
       @has_new_failure = true

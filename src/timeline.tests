@@ -5,7 +5,7 @@ table mark_for(letter: u8) -> Mark {
   'w'  => :control(0, :warned)
   'X'  => :control(0, :rejected)
   '|'  => :recalibration
-  else => :sample
+  else => :sample_or_trial
 }
 
 fn replay(story: Str) -> Timeline {
@@ -14,11 +14,11 @@ fn replay(story: Str) -> Timeline {
   timeline
 }
 
-fn standings(story: Str) -> List<Standing> {
+fn outcomes(story: Str) -> List<Outcome> {
   timeline = replay(story)
-  var found = List<Standing>()
+  var found = List<Outcome>()
   for position, mark in timeline.marks {
-    if mark == :sample { found.push(timeline.standing(position)) }
+    if mark == :sample_or_trial { found.push(timeline.outcome(position)) }
   }
 
   found
@@ -30,38 +30,38 @@ test "an assay is stopped until every level is accepted" {
 }
 
 test "a result needs every level before it" {
-  expect standings(each("slh", "lshlh", "whslh")) == [:rerun(:measured_while_stopped)]
+  expect outcomes(each("slh", "lshlh", "whslh")) == [:suspect(:measured_while_stopped)]
 }
 
 test "a result needs every level after it" {
-  expect standings(each("lhs", "lhsl", "lhshh")) == [:waiting]
-  expect standings("lhslh") == [:released]
-  expect standings("lhslsh") == [:released, :waiting]
+  expect outcomes(each("lhs", "lhsl", "lhshh")) == [:waiting]
+  expect outcomes("lhslh") == [:released]
+  expect outcomes("lhslsh") == [:released, :waiting]
 }
 
 test "a warning holds results until its own level is accepted" {
   held = each("lhswh", "lhslwh", "lhwshh")
   expect replay(held).status() == :warned
-  expect standings(held) == [:waiting]
+  expect outcomes(held) == [:waiting]
   expect replay(held + "l").status() == :trusted
-  expect standings(held + "l") == [:released]
+  expect outcomes(held + "l") == [:released]
 }
 
 test "a failure makes the waiting results suspect, and leaves the released ones" {
-  expect standings("lhslhshX") == [:released, :rerun(:control_failed)]
+  expect outcomes("lhslhshX") == [:released, :suspect(:control_failed)]
 }
 
 test "repeating a failed control changes nothing" {
   expect replay("lhsXlhlh").status() == :stopped
-  expect standings("lhsXlhslh") == [:rerun(:control_failed), :rerun(:measured_while_stopped)]
+  expect outcomes("lhsXlhslh") == [:suspect(:control_failed), :suspect(:measured_while_stopped)]
 }
 
 test "an assay resumes after a correction and then every level" {
   expect replay(each("lhX|", "lhXlh|", "lhXl|h", "lhX|Xlh")).status() == :stopped
-  expect standings("lhsX|lhslh") == [:rerun(:control_failed), :released]
+  expect outcomes("lhsX|lhslh") == [:suspect(:control_failed), :released]
 }
 
 test "controls don't vouch for results across a change" {
-  expect standings(each("lhs|lh", "lhsl|h")) == [:rerun(:setup_changed)]
-  expect standings("lh|slh") == [:rerun(:measured_while_stopped)]
+  expect outcomes(each("lhs|lh", "lhsl|h")) == [:suspect(:setup_changed)]
+  expect outcomes("lh|slh") == [:suspect(:measured_while_stopped)]
 }

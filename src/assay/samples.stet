@@ -4,6 +4,15 @@ part of assay
 // A sample's latest measurement, its position on the timeline and the reason for any flag on it.
 pub data Measurement { value: Text, position: Size, flag: Text? = none }
 
+pub type RerunReason =
+  | measured_while_stopped
+  | control_failed
+  | setup_changed
+  | target_supplied
+  | flagged(reason: Text)
+
+pub type Standing = released | waiting | rerun(RerunReason)
+
 pub data Sample { name: Text, value: Text, standing: Standing }
 
 // Each list is in the order in which its samples were first measured.
@@ -39,9 +48,14 @@ pub fn Assay.sample(self, name: Str) -> Sample? {
 }
 
 internal spec fn Assay.expected_standing(self, latest: Measurement) -> Standing {
-  match latest.flag {
-    some(reason) => :rerun(:flagged(reason))
-    none => @timeline.standing(latest.position)
+  if latest.flag is some(reason) { return :rerun(:flagged(reason)) }
+  match @timeline.outcome(latest.position) {
+    :released => :released
+    :waiting => :waiting
+    :suspect(:measured_while_stopped) => :rerun(:measured_while_stopped)
+    :suspect(:control_failed) => :rerun(:control_failed)
+    :suspect(:setup_changed) => :rerun(:setup_changed)
+    :suspect(:target_supplied) => :rerun(:target_supplied)
   }
 }
 
@@ -51,8 +65,17 @@ fn Assay.describe(self, name: Str, measurement: Measurement) -> Sample {
 
 // A flag stands, whatever the controls go on to say about the measurement's position.
 fn Assay.standing(self, measurement: Measurement) -> Standing {
-  reason = measurement.flag else return @timeline.standing(measurement.position)
+  reason = measurement.flag else return unflagged_standing(@timeline.outcome(measurement.position))
   :rerun(:flagged(reason))
+}
+
+table unflagged_standing(outcome: Outcome) -> Standing {
+  :released                         => :released
+  :waiting                          => :waiting
+  :suspect(:measured_while_stopped) => :rerun(:measured_while_stopped)
+  :suspect(:control_failed)         => :rerun(:control_failed)
+  :suspect(:setup_changed)          => :rerun(:setup_changed)
+  :suspect(:target_supplied)        => :rerun(:target_supplied)
 }
 
 pub fn Assay.lists(self) -> Lists {
@@ -124,7 +147,7 @@ fn Assay.measure_sample(edit self, name: Str, value: Str) fails Refusal {
   }
 
   @measurements[name] = Measurement { value, position: @timeline.marks.size }
-  @timeline.record(:sample)
+  @timeline.record(:sample_or_trial)
 }
 
 spec fn Assay.can_measure(self, name: Str) -> Bool {
@@ -140,7 +163,7 @@ spec fn Assay.has_measured(self, before: Assay, name: Str, value: Str) -> Bool {
     and @keeps_other_measurements(before, name)
     and @measurements.get(name)
       == Measurement { value, position: before.timeline.marks.size, flag: none }
-    and @has_marked(before, :sample)
+    and @has_marked(before, :sample_or_trial)
 }
 
 fn Assay.flag_sample(edit self, name: Str, reason: Str) fails Refusal {

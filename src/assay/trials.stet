@@ -1,5 +1,5 @@
 // Measurements of new control material. Each takes a place on the timeline as a sample does, and
-// its standing there says whether it's counted, waiting or lost.
+// its outcome there says whether it's counted, waiting or lost.
 part of assay
 
 const trials_needed = 20
@@ -19,16 +19,16 @@ pub data Material { level: Text, name: Text, first_position: Size, trials: List<
 pub data TrialCounts { level: Text, material: Text, counted: Int, waiting: Int, lost: Int }
 
 fn Material.counted_values(self, history: Timeline) -> List<Amount> {
-  @trials.filter(trial => history.standing(trial.position) == :released).map(trial => trial.value)
+  @trials.filter(trial => history.outcome(trial.position) == :released).map(trial => trial.value)
 }
 
 fn Material.counts(self, history: Timeline) -> TrialCounts {
   TrialCounts {
     level: @level,
     material: @name,
-    counted: @trials.count(trial => history.standing(trial.position) == :released),
-    waiting: @trials.count(trial => history.standing(trial.position) == :waiting),
-    lost: @trials.count(trial => history.standing(trial.position) is :rerun(_)),
+    counted: @trials.count(trial => history.outcome(trial.position) == :released),
+    waiting: @trials.count(trial => history.outcome(trial.position) == :waiting),
+    lost: @trials.count(trial => history.outcome(trial.position) is :suspect(_)),
   }
 }
 
@@ -48,7 +48,7 @@ fn Assay.measure_trial(edit self, level: Str, name: Str, value: Amount) fails Re
   check_legible(name)
   _ = @level_named(level)
   position = @timeline.marks.size
-  @timeline.record(:sample)
+  @timeline.record(:sample_or_trial)
   @materials.get_or_insert(material_key(level, name), Material {
     level,
     name,
@@ -70,7 +70,7 @@ spec fn Assay.has_added_trial(self, before: Assay, level: Str, name: Str, value:
     and @keeps_other_materials(before, key)
     and @unused_trials(level, name) == before.unused_trials(level, name) + [trial]
     and @materials.get(key)?.name == (before.materials.get(key)?.name else name)
-    and @has_marked(before, :sample)
+    and @has_marked(before, :sample_or_trial)
     and @status() == before.status()
     and @timeline.needs_correction == before.timeline.needs_correction
     and every _, latest in @measurements {
@@ -161,7 +161,7 @@ spec fn Assay.unused_trials(self, level: Str, name: Str) -> [Trial] {
 
 // Those in whose place a sample would have been released.
 spec fn Assay.counted_trials(self, level: Str, name: Str) -> [Trial] {
-  @unused_trials(level, name).filter(trial => @timeline.standing(trial.position) == :released)
+  @unused_trials(level, name).filter(trial => @timeline.outcome(trial.position) == :released)
 }
 
 spec fn Assay.counted_values(self, level: Str, name: Str) -> [Amount] {
