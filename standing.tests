@@ -1,16 +1,10 @@
-import ./src/helpers { story_log, story_plan, twenty_trials }
+import ./src/helpers { lab_after, new_lab, story_log, story_plan, twenty_trials }
 
 test "a plan that's built in code is the same as one that's read" {
   low = Level { name: "low", target: Target { mean: 5, sd: 0.2 } }
   pattern = Pattern.shift(Shift { count: 1, window: 1, limit: 3 })
   built = Plan.new("glucose", [low], [Rule { name: "1-3s", severity: :reject, pattern }])
   expect parse_plans("assay glucose\nlevel low mean 5 sd 0.2\nreject 1-3s") == [built]
-}
-
-fn lab_after(story: Str, plan_text: Str = story_plan) -> Lab {
-  var bench = Lab.new(parse_plans(plan_text))
-  replay(edit bench, story_log(story))
-  bench
 }
 
 fn after(story: Str) -> Assay { lab_after(story).assays["glucose"] }
@@ -40,7 +34,7 @@ table Turn      | story: Str {
 test "a result is released just when its lot hasn't failed since the last recalibration" (
   turns: List<Turn>,
 ) {
-  var bench = Lab.new(parse_plans(story_plan))
+  var bench = new_lab()
   var lot = turns.first_where(turn => turn.story.starts_with("lot"))?.story else "no lot"
   var failed = Set<Text>()
   for number, turn in turns {
@@ -293,7 +287,7 @@ test "materials are told apart by level and not by case, and listed as they firs
 }
 
 fn problem(story: Str) -> Text {
-  var bench = Lab.new(parse_plans(story_plan))
+  var bench = new_lab()
   replay(edit bench, story_log(story)) catch error { return error.message }
   "none"
 }
@@ -447,7 +441,7 @@ test "a flag is refused for a sample that's released or unknown, and changes not
 }
 
 test "a log that's cut off in its last event keeps the lines before it, and releases nothing" {
-  var bench = Lab.new(parse_plans(story_plan))
+  var bench = new_lab()
   log = story_log("good, S1, high 15.0") + "control glucose low " + each("5.", "5.8")
   expect replay(edit bench, log) fails LineError { number: 5, .. }
   expect bench.assays["glucose"].controls.size == 3

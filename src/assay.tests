@@ -1,14 +1,14 @@
-import ./helpers { high, low, replay, sample }
+import ./helpers { assay_with, high, low, sample, story_plan }
 
-fn broken_by_last(events: [Event]) -> List<Text> {
-  controls = replay(events).controls
+fn broken_by_last(events: [Event], plan_text: Str = story_plan) -> List<Text> {
+  controls = assay_with(events, plan_text).controls
   controls[controls.size - 1].judgment.broken.map(rule => rule.name)
 }
 
 test "the worst rule that a control breaks decides the status" {
-  expect replay([low(), high(), low(5.4)]).status() == :trusted
-  expect replay([low(), high(), low(5.6)]).status() == :warned
-  expect replay([low(), high(), low(5.61)]).status() == :stopped
+  expect assay_with([low(), high(), low(5.4)]).status() == :trusted
+  expect assay_with([low(), high(), low(5.6)]).status() == :warned
+  expect assay_with([low(), high(), low(5.61)]).status() == :stopped
   expect broken_by_last([low(5.61)]) == ["1-2s", "1-3s"]
 }
 
@@ -24,7 +24,7 @@ test "a good repeat of a warned control takes its place in a pattern" {
 }
 
 test "a failure stays on record after repeats and a correction" {
-  var assay = replay([:lot_change("A"), low(), high(), low(9), low(), high()])
+  var assay = assay_with([:lot_change("A"), low(), high(), low(9), low(), high()])
   expect assay.status() == :stopped
 
   correction = each(Event.recalibration, Event.lot_change("B"))
@@ -35,7 +35,8 @@ test "a failure stays on record after repeats and a correction" {
 
 test "a run on one side carries on through a routine recalibration or lot change" {
   change = each(Event.recalibration, Event.lot_change("B"))
-  expect broken_by_last([low(5.1), high(15.1), change, low(5.1), high(15.1)]) == ["4x"]
+  events = [low(5.1), high(15.1), change, low(5.1), high(15.1)]
+  expect broken_by_last(events, story_plan.replace("10x", "4x")) == ["4x"]
 }
 
 test "readings from before a correction aren't held against the assay" {
@@ -46,13 +47,13 @@ test "readings from before a correction aren't held against the assay" {
 }
 
 test "the lot in use isn't a correction" {
-  var assay = replay([:lot_change("A"), low(9)])
+  var assay = assay_with([:lot_change("A"), low(9)])
   expect assay.record(:lot_change("A")) fails :same_lot("A")
   expect assay.timeline.needs_correction
 }
 
 test "the lot in use is known in either case, and with spaces around it" (lot: Text) {
-  var assay = replay([])
+  var assay = assay_with([])
   assay.record(:lot_change(lot)) catch :illegible_name(_) {
     claim not names.is_legible(lot)
     return
@@ -68,13 +69,13 @@ test "the lot in use is known in either case, and with spaces around it" (lot: T
 }
 
 test "the lot in use is remembered through a recalibration" {
-  var assay = replay([:lot_change("A"), each(low(), low(9)), :recalibration, low(9)])
+  var assay = assay_with([:lot_change("A"), each(low(), low(9)), :recalibration, low(9)])
   expect assay.record(:lot_change("A")) fails :same_lot("A")
   expect assay.lot == "A" and assay.timeline.needs_correction
 }
 
 test "a second lot takes the place of the first" {
-  var assay = replay([:lot_change("A"), :lot_change("B"), low(9)])
+  var assay = assay_with([:lot_change("A"), :lot_change("B"), low(9)])
   expect assay.record(:lot_change("B")) fails :same_lot("B")
   expect assay.lot == "B" and assay.timeline.needs_correction
 
@@ -83,12 +84,12 @@ test "a second lot takes the place of the first" {
 }
 
 test "an unknown level is refused" {
-  var assay = replay([])
+  var assay = assay_with([])
   expect assay.record(:control("mid", 5)) fails :unknown_level("mid")
 }
 
 test "samples are sorted into the three lists" {
-  lists = replay([sample("a"), low(), high(), sample("b"), low(), sample("c"), high()]).lists()
+  lists = assay_with([sample("a"), low(), high(), sample("b"), low(), sample("c"), high()]).lists()
   expect lists == Lists {
     released: [Sample { name: "b", value: "1", standing: :released }],
     waiting: [Sample { name: "c", value: "1", standing: :waiting }],
@@ -97,7 +98,7 @@ test "samples are sorted into the three lists" {
 }
 
 test "a rerun releases the new value, and never the suspect one" {
-  var assay = replay([low(), high(), sample("a", "9.9"), low(9), :recalibration, low(), high()])
+  var assay = assay_with([low(), high(), sample("a", "9.9"), low(9), :recalibration, low(), high()])
   expect assay.sample("a") == Sample { name: "a", value: "9.9", standing: :rerun(:control_failed) }
 
   assay.record(sample("a", "5.0"))
@@ -109,7 +110,7 @@ test "a rerun releases the new value, and never the suspect one" {
 }
 
 test "a released or waiting sample can't be measured again" {
-  var assay = replay([low(), high(), sample("a"), low(), high(), sample("b")])
+  var assay = assay_with([low(), high(), sample("a"), low(), high(), sample("b")])
   name = each("a", "b")
   expect assay.record(sample(name, "2")) fails :already_measured(_)
   expect assay.sample(name)?.value == "1"

@@ -1,26 +1,12 @@
-// A two-level assay and its events, for the tests of several modules.
-import ./assay { Assay, Event }
-import ./plan_file
-import ./rules
+// What the tests of several modules share: a plan, its events, and ways to get a lab that has
+// recorded something. They use the library as its callers do.
+import standing { Amount, Assay, Event, Lab }
 
-pub fn low(value: rules.Amount = 5) -> Event { :control("low", value) }
-pub fn high(value: rules.Amount = 15) -> Event { :control("high", value) }
+pub fn low(value: Amount = 5) -> Event { :control("low", value) }
+pub fn high(value: Amount = 15) -> Event { :control("high", value) }
 pub fn sample(name: Str, value: Str = "1") -> Event { :sample(name, value) }
 
-pub fn replay(events: [Event]) -> Assay {
-  plans = plan_file.parse("""
-    assay glucose
-    level low mean 5 sd 0.2
-    level high mean 15 sd 0.5
-    warn 1-2s
-    reject 1-3s 2-2s R-4s 4x
-    """)
-  var glucose = Assay.new(plans[0])
-  for event in events { glucose.record(event) }
-  glucose
-}
-
-// The plan that stories are told against.
+// The plan that stories and events are told against, unless a test gives another.
 pub const story_plan = """
   assay glucose
     level low   mean 5.0   sd 0.2
@@ -28,6 +14,30 @@ pub const story_plan = """
     warn 1-2s
     reject 1-3s 2-2s R-4s 4-1s 10x
   """
+
+pub fn new_lab(plan_text: Str = story_plan) -> Lab { Lab.new(standing.parse_plans(plan_text)) }
+
+// This ends the log's last line.
+pub fn lab_after_log(plan_text: Str, log: Str) -> Lab {
+  var bench = new_lab(plan_text)
+  standing.replay(edit bench, "{log}\n")
+  bench
+}
+
+pub fn lab_after(story: Str, plan_text: Str = story_plan) -> Lab {
+  lab_after_log(plan_text, story_log(story))
+}
+
+// The plan has to have an assay named glucose, which records these events.
+pub fn lab_with(events: [Event], plan_text: Str = story_plan) -> Lab {
+  var bench = new_lab(plan_text)
+  for event in events { bench.record("glucose", event) }
+  bench
+}
+
+pub fn assay_with(events: [Event], plan_text: Str = story_plan) -> Assay {
+  lab_with(events, plan_text).assays["glucose"]
+}
 
 // Writes out the log for a story, such as "lot A, good, S1, fail".
 pub fn story_log(story: Str) -> Text {

@@ -1,4 +1,5 @@
 import ./assay { Sample }
+import ./helpers { lab_after_log, new_lab }
 import ./lab { RepeatedAssay }
 import ./plan_file
 import ./report
@@ -12,20 +13,13 @@ const two_assays = """
   reject 1-3s
   """
 
-// This ends the log's last line.
-fn replayed(log: Str) -> Lab {
-  var bench = Lab.new(plan_file.parse(two_assays))
-  replay(edit bench, "{log}\n")
-  bench
-}
-
 fn problem(log: Str) -> Text {
-  _ = replayed(log) catch error { return "{error}" }
+  _ = lab_after_log(two_assays, log) catch error { return "{error}" }
   "none"
 }
 
 test "interleaved assays keep their own controls, lots and samples" {
-  assays = replayed("""
+  assays = lab_after_log(two_assays, """
     lot a A-1
     control a mid 10
     control b mid 50
@@ -42,7 +36,7 @@ test "interleaved assays keep their own controls, lots and samples" {
 }
 
 test "a lot fails, and is cleared, in its own assay alone" {
-  assays = replayed("""
+  assays = lab_after_log(two_assays, """
     lot a A
     control a mid 99
     lot a B
@@ -52,8 +46,9 @@ test "a lot fails, and is cleared, in its own assay alone" {
     control a mid 10
     """).assays
   expect assays["a"].status() == :stopped
-  expect replayed("lot a A\ncontrol a mid 99\nlot b A\ncontrol b mid 50").assays["b"].status()
-    == :trusted
+
+  log = "lot a A\ncontrol a mid 99\nlot b A\ncontrol b mid 50"
+  expect lab_after_log(two_assays, log).assays["b"].status() == :trusted
 }
 
 test "a lab can't have two assays of one name" {
@@ -119,7 +114,7 @@ test "a refused event is reported" {
 }
 
 test "a replay keeps the lines before a mistake, and none after it" {
-  var bench = Lab.new(plan_file.parse(two_assays))
+  var bench = new_lab(two_assays)
   mistake = each("control a mid 9,9", "control a low 10", "recalibrate a now")
   expect replay(edit bench, "lot a A\n{mistake}\nlot a B\n") fails LineError { number: 2, .. }
   expect bench.assays["a"].lot == "A" and bench.assays["a"].controls.is_empty()
@@ -127,23 +122,23 @@ test "a replay keeps the lines before a mistake, and none after it" {
 
 test "the lot in use doesn't correct a failure when it's typed a little differently" {
   lot = each("G-101\u{a0}", "G-101\u{200b}", "g-101")
-  expect replayed("lot a G-101\ncontrol a mid 99\nlot a {lot}") fails LineError { number: 3, .. }
+  log = "lot a G-101\ncontrol a mid 99\nlot a {lot}"
+  expect lab_after_log(two_assays, log) fails LineError { number: 3, .. }
 }
 
 test "a released sample can't get into a second list under a name that looks the same" {
   name = each("\u{c9}1\u{a0}", "\u{c9}\u{200b}1", "E\u{301}1")
-  expect replayed(
-    "control a mid 10\nsample a \u{c9}1 5\ncontrol a mid 10\nsample a {name} 7"
-  ) fails LineError { number: 4, .. }
+  log = "control a mid 10\nsample a \u{c9}1 5\ncontrol a mid 10\nsample a {name} 7"
+  expect lab_after_log(two_assays, log) fails LineError { number: 4, .. }
 }
 
 test "a lone CR can't hide an event in a last comment" {
-  var bench = Lab.new(plan_file.parse(two_assays))
+  var bench = new_lab(two_assays)
   expect replay(edit bench, "lot a A\n# note\rcontrol a mid 99") fails LineError { number: 2, .. }
 }
 
 test "a byte order mark is no part of a first line that has no ending" {
-  var bench = Lab.new(plan_file.parse(two_assays))
+  var bench = new_lab(two_assays)
   expect replay(edit bench, "\u{feff}" + each("", "# note")) succeeds
   expect replay(edit bench, "\u{feff}recalibrate a") fails LineError { number: 1, .. }
   expect replay(edit bench, "\n\u{feff}") fails LineError { number: 2, .. }
@@ -171,9 +166,9 @@ test "wherever a log is cut, just its whole lines are recorded, and a part of an
   for index, row in rows.first_items(8) {
     number = index + 2
     line = row.text.replace("@", "{number}") + if is_from_windows { "\r\n" } else { "\n" }
-    expected = report.render(replayed(whole))
+    expected = report.render(lab_after_log(two_assays, whole))
     for size in 0..line.size {
-      var bench = Lab.new(plan_file.parse(two_assays)), refusal: Text? = none
+      var bench = new_lab(two_assays), refusal: Text? = none
       replay(edit bench, concat([whole, line.bytes[..size]])) catch error { refusal = "{error}" }
       expect report.render(bench) == expected
       if row.has_event and not line.bytes[..size].trim().is_empty() {

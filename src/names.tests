@@ -2,7 +2,7 @@
 import random
 import unicode
 import ./assay { Event, Refusal, Sample }
-import ./helpers { high, low, story_log, story_plan }
+import ./helpers { high, lab_after, low, new_lab, story_log }
 import ./lab { Lab, RepeatedAssay, UnknownAssay }
 import ./lines { LineError }
 import ./log_file
@@ -16,12 +16,6 @@ const whole = "R\u{e9}my"
 
 fn spelled() -> Str { each(in_parts, whole) }
 
-fn lab_after(story: Str) -> Lab {
-  var bench = Lab.new(plan_file.parse(story_plan))
-  log_file.replay(edit bench, story_log(story))
-  bench
-}
-
 test "a sample that a log measured is flagged and rerun by events, however it's spelled" {
   var bench = lab_after("good, {spelled()} 5.4")
   for event in [Event.flag(spelled(), "clot"), Event.sample(spelled(), "6.1"), low(), high()] {
@@ -34,7 +28,7 @@ test "a sample that a log measured is flagged and rerun by events, however it's 
 }
 
 test "a sample that an event measured is flagged and rerun by a log, however it's spelled" {
-  var bench = Lab.new(plan_file.parse(story_plan))
+  var bench = new_lab()
   for event in [low(), high(), Event.sample(spelled(), "5.4")] { bench.record("glucose", event) }
   log_file.replay(edit bench, story_log("flag {spelled()} clot, {spelled()} 6.1, good"))
   expect report.render(bench) == "glucose: trusted\n  Released\n    {whole}  6.1\n"

@@ -1,20 +1,13 @@
 import ./assay { Event }
-import ./helpers { high, low, story_plan }
-import ./log_file
+import ./helpers { high, lab_after_log, lab_with, low }
 import ./plan { Level, Plan }
 import ./plan_file
 import ./rules { Rule }
 
-fn report_for(plan_text: Str, log: Str) -> Text {
-  var bench = Lab.new(plan_file.parse(plan_text))
-  log_file.replay(edit bench, "{log}\n")
-  render(bench)
-}
-
 const one_level = "assay a\nlevel low mean 0 sd 1\nreject 1-3s\n"
 
 test "one very long value doesn't stretch the other rows" {
-  printed = report_for(one_level, "sample a S1 {"ACGT".repeat(50)}\nsample a S2 7")
+  printed = render(lab_after_log(one_level, "sample a S1 {"ACGT".repeat(50)}\nsample a S2 7"))
   expect printed.lines()[2..4] == [
     "    S1  {"ACGT".repeat(50)}  measured while the assay was stopped",
     "    S2  7  measured while the assay was stopped",
@@ -30,13 +23,13 @@ test "a long word in any column costs the report little more than its own size" 
   // These leave the samples waiting, released and to be rerun.
   ending = each("", "control a {long} 0\ncontrol a low 0\n", "control a low 9\n".repeat(100))
   extra = each("sample a {long} 1\n", "sample a T {long}\n", "control a {long} 9\n")
-  expect report_for(plan_text, log + extra + ending).size
-    <= report_for(plan_text, log + ending).size + 10 * long.size
+  expect render(lab_after_log(plan_text, log + extra + ending)).size
+    <= render(lab_after_log(plan_text, log + ending)).size + 10 * long.size
 }
 
 test "with no warning rule, what the first of two high controls released stays released" {
   log = "control a low 0\nsample a S1 7\ncontrol a low 2.5\ncontrol a low 2.5"
-  expect report_for(one_level + "reject 2-2s", log).lines()[..3]
+  expect render(lab_after_log(one_level + "reject 2-2s", log)).lines()[..3]
     == ["a: stopped", "  Released", "    S1  7"]
 }
 
@@ -52,33 +45,27 @@ test "every step is printed, with every sample that's to be rerun" {
   ]
   expected += round + ["Rerun {samples.join(", ")}."] + round
 
-  (_, printed) = report_for(plan_text, log).cut_text("  Next steps\n")
+  (_, printed) = render(lab_after_log(plan_text, log)).cut_text("  Next steps\n")
   expect printed == List.filled_by(expected.size, at => "    {at + 1}. {expected[at]}\n").join("")
-}
-
-fn lab_after(events: [Event]) -> Lab {
-  var bench = Lab.new(plan_file.parse(story_plan))
-  for event in events { bench.record("glucose", event) }
-  bench
 }
 
 const letters: Text = "x".repeat(80)
 const forged_row: Text = "{letters}\nS7  1.0"
 
 test "a line break in a long value adds no row, and the value itself is kept" {
-  bench = lab_after([low(), high(), :sample("S1", forged_row), low(), high()])
+  bench = lab_with([low(), high(), :sample("S1", forged_row), low(), high()])
   expect render(bench) == "glucose: trusted\n  Released\n    S1  {letters}\u{fffd}S7  1.0\n"
   expect bench.assays["glucose"].sample("S1")?.value == forged_row
 }
 
 test "a line break in a flag's long reason adds no row" {
-  bench = lab_after([low(), high(), :sample("S1", "5.4"), :flag("S1", forged_row)])
+  bench = lab_with([low(), high(), :sample("S1", "5.4"), :flag("S1", forged_row)])
   expect render(bench).lines()[1..4]
     == ["  To be rerun", "    S1  5.4  flagged: {letters}\u{fffd}S7  1.0", "  Next steps"]
 }
 
 test "a direction mark in a value is left out, and a tab shows as U+FFFD" {
-  bench = lab_after([low(), high(), :sample("S1", "a\u{200e}b\tc")])
+  bench = lab_with([low(), high(), :sample("S1", "a\u{200e}b\tc")])
   expect render(bench).lines()[2] == "    S1  ab\u{fffd}c"
 }
 

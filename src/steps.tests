@@ -1,38 +1,34 @@
 import ./assay { Event }
-import ./helpers { high, low, replay, sample }
-import ./plan_file
+import ./helpers { assay_with, high, low, sample }
 import ./rules { Amount, Target }
 
 const pass_low: Step = :pass_control("low")
 const pass_high: Step = :pass_control("high")
 
 test "a new assay needs each level, and then nothing" {
-  expect next_steps(replay([])) == [pass_low, pass_high]
-  expect next_steps(replay([low()])) == [pass_high]
-  expect next_steps(replay([low(), high()])).is_empty()
+  expect next_steps(assay_with([])) == [pass_low, pass_high]
+  expect next_steps(assay_with([low()])) == [pass_high]
+  expect next_steps(assay_with([low(), high()])).is_empty()
 }
 
 test "a warning needs only its own level" {
-  expect next_steps(replay([low(), high(), low(5.5)])) == [pass_low]
+  expect next_steps(assay_with([low(), high(), low(5.5)])) == [pass_low]
 }
 
 test "a waiting result needs the levels that haven't followed it" {
-  expect next_steps(replay([low(), high(), sample("a"), low()])) == [pass_high]
+  expect next_steps(assay_with([low(), high(), sample("a"), low()])) == [pass_high]
 }
 
 test "a failure needs a correction first, however often the control was repeated" {
-  expect next_steps(replay([low(), high(), sample("a"), low(9), low(), high(), sample("b")]))
+  expect next_steps(assay_with([low(), high(), sample("a"), low(9), low(), high(), sample("b")]))
     == [:correct, pass_low, pass_high, :rerun(["a", "b"]), pass_low, pass_high]
 }
 
 // An assay whose levels are named 0, 1 and so on. Each has a mean of 0 and an SD of 1.
 fn with_levels(count: Int, events: [Event]) -> Assay {
-  var text = "assay a\nwarn 1-2s\nreject 1-3s 2-2s R-4s 4x\n"
+  var text = "assay glucose\nwarn 1-2s\nreject 1-3s 2-2s R-4s 4x\n"
   for level in 0..count { text.add("level {level} mean 0 sd 1\n") }
-
-  var subject = Assay.new(plan_file.parse(text)[0])
-  for event in events { subject.record(event) }
-  subject
+  assay_with(events, text)
 }
 
 fn good_round(count: Size) -> List<Event> {

@@ -8,14 +8,14 @@ table mark_for(letter: u8) -> Mark {
   else => :sample_or_trial
 }
 
-fn replay(story: Str) -> Timeline {
+fn timeline_after(story: Str) -> Timeline {
   var timeline = Timeline.new(2)
   for letter in story.bytes { timeline.record(mark_for(letter)) }
   timeline
 }
 
 fn outcomes(story: Str) -> List<Outcome> {
-  timeline = replay(story)
+  timeline = timeline_after(story)
   var found = List<Outcome>()
   for position, mark in timeline.marks {
     if mark == :sample_or_trial { found.push(timeline.outcome(position)) }
@@ -25,8 +25,8 @@ fn outcomes(story: Str) -> List<Outcome> {
 }
 
 test "an assay is stopped until every level is accepted" {
-  expect replay(each("", "l", "ll", "wh")).status() == :stopped
-  expect replay(each("lh", "hl", "whl")).status() == :trusted
+  expect timeline_after(each("", "l", "ll", "wh")).status() == :stopped
+  expect timeline_after(each("lh", "hl", "whl")).status() == :trusted
 }
 
 test "a result needs every level before it" {
@@ -41,9 +41,9 @@ test "a result needs every level after it" {
 
 test "a warning holds results until its own level is accepted" {
   held = each("lhswh", "lhslwh", "lhwshh")
-  expect replay(held).status() == :warned
+  expect timeline_after(held).status() == :warned
   expect outcomes(held) == [:waiting]
-  expect replay(held + "l").status() == :trusted
+  expect timeline_after(held + "l").status() == :trusted
   expect outcomes(held + "l") == [:released]
 }
 
@@ -52,12 +52,12 @@ test "a failure makes the waiting results suspect, and leaves the released ones"
 }
 
 test "repeating a failed control changes nothing" {
-  expect replay("lhsXlhlh").status() == :stopped
+  expect timeline_after("lhsXlhlh").status() == :stopped
   expect outcomes("lhsXlhslh") == [:suspect(:control_failed), :suspect(:measured_while_stopped)]
 }
 
 test "an assay resumes after a correction and then every level" {
-  expect replay(each("lhX|", "lhXlh|", "lhXl|h", "lhX|Xlh")).status() == :stopped
+  expect timeline_after(each("lhX|", "lhXlh|", "lhXl|h", "lhX|Xlh")).status() == :stopped
   expect outcomes("lhsX|lhslh") == [:suspect(:control_failed), :released]
 }
 
