@@ -526,7 +526,8 @@ test "adopting the target that's in use changes nothing that follows" (
 test "flagged samples stay flagged, and taking out the flags changes nothing else" (
   moves: List<Move>,
 ) {
-  var full = lab_after("good, A, B, flag A clot"), stripped = lab_after("good, A, B")
+  var full = lab_after("good, sample A 1, sample B 1, flag A clot")
+  var stripped = lab_after("good, sample A 1, sample B 1")
   var flagged_names = Set<Text>.of(["A"])
   for number, move in moves {
     if move == :flag and full.assays["glucose"].lists().waiting is [oldest, ..] {

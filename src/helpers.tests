@@ -39,9 +39,14 @@ pub fn assay_with(events: [Event], plan_text: Str = story_plan) -> Assay {
   lab_with(events, plan_text).assays["glucose"]
 }
 
-// Writes out the log for a story, such as "lot A, good, S1, fail".
+// Writes out the log for a story, such as "lot A, good, S1, fail". See `log_lines` for its words.
 pub fn story_log(story: Str) -> Text {
-  story.split_text(", ").map(part => "{log_lines(part)}\n").join("")
+  var log = ""
+  for part in story.split_text(", ") {
+    log.add("{log_lines(part) else panic("a story has a part that means nothing")}\n")
+  }
+
+  log
 }
 
 // The story of twenty trials of low L2, which read these two values in turn.
@@ -49,20 +54,29 @@ pub fn twenty_trials(first: Str, second: Str) -> Text {
   List.filled(10, "trial low L2 {first}, trial low L2 {second}").join(", ")
 }
 
-fn log_lines(part: Str) -> Text {
+// Returns none for a part that means nothing, so that a mistyped one can't pass for a sample.
+fn log_lines(part: Str) -> Text? {
   match part.words().list() {
     ["good"] => "control glucose low 5.0\ncontrol glucose high 15.0"
     ["fail"] => "control glucose low 5.8"
     ["warn"] => "control glucose low 5.5"
-    ["recalibrate"] => "recalibrate glucose"
-    ["lot", lot] => "lot glucose {lot}"
     ["low" | "mid" | "high", _] => "control glucose {part}"
+    ["recalibrate"] => "recalibrate glucose"
     ["twenty"] => story_log(twenty_trials("5.4", "5.6")).trim_end()
-    ["trial" | "adopt" | "target" | "flag", ..] => {
+    [name] if is_numbered_sample(name) => "sample glucose {name} 5.4"
+    [name, value] if is_numbered_sample(name) => "sample glucose {name} {value}"
+    ["sample" | "lot" | "trial" | "adopt" | "target" | "flag", _, ..] => {
       (kind, rest) = part.cut(' ')
-      "{kind} glucose {rest else ""}"
+      "{kind} glucose {try rest}"
     }
-    [_, _] => "sample glucose {part}"
-    else => "sample glucose {part} 5.4"
+    else => none
   }
+}
+
+fn is_numbered_sample(word: Str) -> Bool { word.strip_prefix("S")?.to_u64() is not none }
+
+test "a story's sample is S and a number, or else says that it's a sample" {
+  expect story_log("S1, S2 9.9, sample A 7")
+    == "sample glucose S1 5.4\nsample glucose S2 9.9\nsample glucose A 7\n"
+  expect log_lines(each("god", "lwo 5.5", "recalibrate now", "lot", "S", "Sl", "")) is none
 }

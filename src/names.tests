@@ -17,7 +17,7 @@ const whole = "R\u{e9}my"
 fn spelled() -> Str { each(in_parts, whole) }
 
 test "a sample that a log measured is flagged and rerun by events, however it's spelled" {
-  var bench = lab_after("good, {spelled()} 5.4")
+  var bench = lab_after("good, sample {spelled()} 5.4")
   for event in [Event.flag(spelled(), "clot"), Event.sample(spelled(), "6.1"), low(), high()] {
     bench.record("glucose", event)
   }
@@ -30,7 +30,7 @@ test "a sample that a log measured is flagged and rerun by events, however it's 
 test "a sample that an event measured is flagged and rerun by a log, however it's spelled" {
   var bench = new_lab()
   for event in [low(), high(), Event.sample(spelled(), "5.4")] { bench.record("glucose", event) }
-  log_file.replay(edit bench, story_log("flag {spelled()} clot, {spelled()} 6.1, good"))
+  log_file.replay(edit bench, story_log("flag {spelled()} clot, sample {spelled()} 6.1, good"))
   expect report.render(bench) == "glucose: trusted\n  Released\n    {whole}  6.1\n"
 }
 
@@ -56,7 +56,7 @@ test "two spellings don't make two levels or two assays" {
 }
 
 test "case, spaces and the accent itself still tell samples apart" {
-  var bench = lab_after("good, {whole}")
+  var bench = lab_after("good, sample {whole} 5.4")
   bench.record("glucose", :sample(each("re\u{301}my", "{in_parts} ", "Remy", "Re\u{300}my"), "1"))
   expect bench.assays["glucose"].lists().waiting.size == 2
 }
