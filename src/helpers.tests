@@ -1,10 +1,15 @@
-// What the tests of several modules share: a plan, its events, and ways to get a lab that has
-// recorded something. They use the library as its callers do.
-import standing { Amount, Assay, Event, Lab }
+// What the tests of several modules share: a plan and its events, ways to get a lab that has
+// recorded something, and ways to read one back. They use the library as its callers do.
+import standing { Amount, Assay, Event, Lab, Standing, Step }
 
 pub fn low(value: Amount = 5) -> Event { :control("low", value) }
 pub fn high(value: Amount = 15) -> Event { :control("high", value) }
 pub fn sample(name: Str, value: Str = "1") -> Event { :sample(name, value) }
+
+pub const pass_low: Step = :pass_control("low")
+pub const pass_high: Step = :pass_control("high")
+
+pub fn flagged(reason: Str) -> Standing { :rerun(:flagged(reason)) }
 
 // The plan that stories and events are told against, unless a test gives another.
 pub const story_plan = """
@@ -28,6 +33,8 @@ pub fn lab_after(story: Str, plan_text: Str = story_plan) -> Lab {
   lab_after_log(plan_text, story_log(story))
 }
 
+pub fn assay_after(story: Str) -> Assay { lab_after(story).assays["glucose"] }
+
 // The plan has to have an assay named glucose, which records these events.
 pub fn lab_with(events: [Event], plan_text: Str = story_plan) -> Lab {
   var bench = new_lab(plan_text)
@@ -37,6 +44,26 @@ pub fn lab_with(events: [Event], plan_text: Str = story_plan) -> Lab {
 
 pub fn assay_with(events: [Event], plan_text: Str = story_plan) -> Assay {
   lab_with(events, plan_text).assays["glucose"]
+}
+
+pub fn standing_of(glucose: Assay, name: Str) -> Standing? { glucose.sample(name)?.standing }
+
+pub fn needs_correction(glucose: Assay) -> Bool {
+  glucose.status() == :stopped and standing.next_steps(glucose).first() == :correct
+}
+
+// Each control's verdict, and the rules that it broke.
+pub fn judgments(glucose: Assay) -> List<Text> {
+  glucose.controls.map(control => {
+    broken = control.judgment.broken.map(rule => " {rule.name}")
+    "{control.judgment.verdict.name}{broken.join("")}"
+  })
+}
+
+// The numbers of counted, waiting and lost trials of the first material.
+pub fn trial_counts_after(story: Str) -> (Int, Int, Int) {
+  counts = assay_after(story).trials()[0]
+  (counts.counted, counts.waiting, counts.lost)
 }
 
 // Writes out the log for a story, such as "lot A, good, S1, fail". See `log_lines` for its words.

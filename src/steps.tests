@@ -1,9 +1,6 @@
 import ./assay { Event }
-import ./helpers { assay_with, high, low, sample }
+import ./helpers { assay_with, high, low, pass_high, pass_low, sample }
 import ./rules { Amount, Target }
-
-const pass_low: Step = :pass_control("low")
-const pass_high: Step = :pass_control("high")
 
 test "a new assay needs each level, and then nothing" {
   expect next_steps(assay_with([])) == [pass_low, pass_high]
