@@ -1,6 +1,7 @@
 // Compares the library with a slow model that's written from the rules in README.md. The model
 // keeps no state, and answers each question by searching the whole history.
 import random
+import ./assay { Assay }
 import ./lab { Lab }
 import ./lines { LineError }
 import ./log_file
@@ -47,6 +48,18 @@ type Entry =
   | adopt(level: Int, material: Text)
   | supply(level: Int, aim: Aim)
   | flag(name: Text, reason: Text)
+
+// The model has its own words for these, so that it shares nothing with the library.
+type Status = trusted | warned | stopped
+type Listing = released | waiting | rerun
+
+type Refusal =
+  | same_lot
+  | too_few_trials
+  | no_spread
+  | flag_on_no_sample
+  | flag_after_release
+  | already(Listing)
 
 fn is_failure(entry: Entry) -> Bool {
   entry is :control(_, _, broken) and broken.any(rule => rule is "1-3s" | "2-2s" | "R-4s" | "5x")
@@ -136,15 +149,15 @@ fn broken_by(history: [Entry], levels: Int, level: Int, point: Point) -> List<Te
 
 fn numbers_below(count: Int) -> List<Int> { List.filled_by(count, number => number) }
 
-fn status(history: [Entry], levels: Int) -> Text {
-  if is_on_failed_lot(history) { return "stopped" }
+fn status(history: [Entry], levels: Int) -> Status {
+  if is_on_failed_lot(history) { return :stopped }
 
   run = since_last(history, is_break)
   if not numbers_below(levels).all(level => run.any(entry => is_accepted(entry, level))) {
-    return "stopped"
+    return :stopped
   }
 
-  if ends_accepted(run, levels) { "trusted" } else { "warned" }
+  if ends_accepted(run, levels) { :trusted } else { :warned }
 }
 
 fn ends_accepted(run: [Entry], levels: Int) -> Bool {
@@ -154,33 +167,33 @@ fn ends_accepted(run: [Entry], levels: Int) -> Bool {
   })
 }
 
-fn list_of(history: [Entry], levels: Int, position: Int) -> Text {
-  if status(history[..position], levels) == "stopped" { return "rerun" }
+fn list_of(history: [Entry], levels: Int, position: Int) -> Listing {
+  if status(history[..position], levels) == :stopped { return :rerun }
 
   for end in position + 1..history.size {
-    if is_break(history[end]) { return "rerun" }
-    if ends_accepted(history[position..end + 1], levels) { return "released" }
+    if is_break(history[end]) { return :rerun }
+    if ends_accepted(history[position..end + 1], levels) { return :released }
   }
 
-  "waiting"
+  :waiting
 }
 
 // The reason of the flag that took the sample at this position out of waiting, if one did.
 fn flag_on(history: [Entry], levels: Int, position: Int) -> Text? {
   for at in position + 1..history.size {
     if history[at] is :flag(name, reason) and history[position] == :sample(name) {
-      return if list_of(history[..at], levels, position) == "waiting" { reason } else { none }
+      return if list_of(history[..at], levels, position) == :waiting { reason } else { none }
     }
   }
 
   none
 }
 
-fn sample_list(history: [Entry], levels: Int, position: Int) -> Text {
+fn sample_list(history: [Entry], levels: Int, position: Int) -> Listing {
   if flag_on(history, levels, position) is none {
     list_of(history, levels, position)
   } else {
-    "rerun"
+    :rerun
   }
 }
 
@@ -189,7 +202,7 @@ fn last_measured(history: [Entry], name: Str) -> Int? {
 }
 
 // A sample's value is the position at which it was measured, so a stale one would be noticed.
-fn listed(history: [Entry], levels: Int, list: Str) -> List<(Text, Text)> {
+fn listed(history: [Entry], levels: Int, list: Listing) -> List<(Text, Text)> {
   var latest = Map<Text, Int>()
   for position, entry in history {
     if entry is :sample(name) { latest[name] = position }
@@ -202,11 +215,11 @@ fn listed(history: [Entry], levels: Int, list: Str) -> List<(Text, Text)> {
 
 fn steps_after(history: [Entry], levels: Int) -> List<Step> {
   round = numbers_below(levels).map(level => Step.pass_control("{level}"))
-  suspects = listed(history, levels, "rerun").map(((name, _)) => name)
+  suspects = listed(history, levels, :rerun).map(((name, _)) => name)
   reruns = if suspects.is_empty() { List<Step>() } else { [Step.rerun(suspects)] + round }
   if is_on_failed_lot(history) { return [Step.correct] + round + reruns }
 
-  waiting = listed(history, levels, "waiting").map(((name, _)) => Entry.sample(name))
+  waiting = listed(history, levels, :waiting).map(((name, _)) => Entry.sample(name))
   run = since_last(history, is_break)
   var others = List<Step>(), warned = List<Step>()
   for level, step in round {
@@ -244,7 +257,13 @@ fn unused_trials(history: [Entry], level: Int, material: Str) -> List<Int> {
 }
 
 // The values of those trials in whose place a sample would be in this list.
-fn trial_values(history: [Entry], levels: Int, level: Int, material: Str, list: Str) -> List<Int> {
+fn trial_values(
+  history: [Entry],
+  levels: Int,
+  level: Int,
+  material: Str,
+  list: Listing,
+) -> List<Int> {
   var found = List<Int>()
   for position in unused_trials(history, level, material) {
     :trials(_, _, values) = history[position] else continue
@@ -264,7 +283,7 @@ fn change_at(history: [Entry], levels: Int, position: Int) -> (Int, Aim)? {
 
   :adopt(level, material) = history[position] else return none
   values =
-    trial_values(history[..position], levels, level, material, "released").map(value => F64(value))
+    trial_values(history[..position], levels, level, material, :released).map(value => F64(value))
   mean = values.sum() / F64(values.size)
   variance = values.sum(value => (value - mean).powi(2)) / F64(values.size - 1)
   (level, Aim { mean: nearest(mean), sd: nearest(variance.sqrt()) })
@@ -281,29 +300,29 @@ fn aim_of(history: [Entry], levels: Int, level: Int) -> Aim {
 }
 
 // Says why the entry has to be refused, if it does.
-fn refusal(history: [Entry], levels: Int, entry: Entry) -> Text? {
+fn refusal(history: [Entry], levels: Int, entry: Entry) -> Refusal? {
   if entry is :change(some(lot)) and lot_in_use(history)?.upper_ascii() == lot.upper_ascii() {
-    return "same lot"
+    return :same_lot
   }
 
   if entry is :adopt(level, material) {
-    values = trial_values(history, levels, level, material, "released")
-    if values.size < 20 { return "too few trials" }
-    if values.min() == values.max() { return "no spread" }
+    values = trial_values(history, levels, level, material, :released)
+    if values.size < 20 { return :too_few_trials }
+    if values.min() == values.max() { return :no_spread }
   }
 
   if entry is :flag(name, _) {
-    position = last_measured(history, name) else return "flag on no sample"
-    if sample_list(history, levels, position) == "released" { return "flag after release" }
+    position = last_measured(history, name) else return :flag_on_no_sample
+    if sample_list(history, levels, position) == :released { return :flag_after_release }
   }
 
   :sample(name) = entry else return none
   list = sample_list(history, levels, try last_measured(history, name))
-  if list == "rerun" { none } else { "already {list}" }
+  if list == :rerun { none } else { :already(list) }
 }
 
 // Most controls are good and most failures are soon corrected, or little would ever be released.
-fn next_entry(edit rng: random.Rng, history: [Entry], levels: Int) -> Entry {
+fn next_routine_entry(edit rng: random.Rng, history: [Entry], levels: Int) -> Entry {
   if rng.below(if is_on_failed_lot(history) { 4 } else { 20 }) == 0 {
     letter = if rng.below(2) == 0 { "L" } else { "l" }
     return :change(if rng.below(3) == 0 { none } else { "{letter}{rng.below(3)}" })
@@ -311,7 +330,7 @@ fn next_entry(edit rng: random.Rng, history: [Entry], levels: Int) -> Entry {
 
   // This name may be that of a sample in any list.
   if rng.below(12) == 0 { return :sample("S{rng.below(history.size + 1)}") }
-  if rng.below(10) == 0 and listed(history, levels, "rerun").first() is some((name, _)) {
+  if rng.below(10) == 0 and listed(history, levels, :rerun).first() is some((name, _)) {
     return :sample(name)
   }
 
@@ -350,7 +369,7 @@ fn next_material_entry(edit rng: random.Rng, history: [Entry], levels: Int) -> E
 
 // Most flags are on a sample from one of the three lists.
 fn next_flag(edit rng: random.Rng, history: [Entry], levels: Int) -> Entry {
-  samples = listed(history, levels, ["waiting", "waiting", "released", "rerun"][rng.below(4)])
+  samples = listed(history, levels, [Listing.waiting, :waiting, :released, :rerun][rng.below(4)])
   name = if rng.choice(samples) is some((known, _)) {
     known
   } else {
@@ -358,6 +377,40 @@ fn next_flag(edit rng: random.Rng, history: [Entry], levels: Int) -> Entry {
   }
 
   :flag(name, "reason-{history.size}")
+}
+
+// How often a log has each kind of entry, compared with the others.
+table Mix           | routine: Int | new_material: Int | flags: Int {
+  routine_only      | 1            | 0                 | 0
+  with_new_material | 1            | 2                 | 0
+  with_flags        | 4            | 0                 | 1
+  with_both         | 4            | 8                 | 3
+}
+
+fn next_entry(edit rng: random.Rng, history: [Entry], levels: Int, mix: Mix) -> Entry {
+  drawn = rng.below(mix.routine + mix.new_material + mix.flags)
+  if drawn < mix.routine {
+    next_routine_entry(edit rng, history, levels)
+  } else if drawn < mix.routine + mix.new_material {
+    next_material_entry(edit rng, history, levels)
+  } else {
+    next_flag(edit rng, history, levels)
+  }
+}
+
+// An entry that's refused is in the log, but doesn't join the history.
+data Attempt { entry: Entry, refusal: Refusal? }
+
+fn random_log(seed: u64, levels: Int, mix: Mix) -> List<Attempt> {
+  var rng = random.new(seed), history = List<Entry>(), log = List<Attempt>()
+  while history.size < 60 {
+    entry = next_entry(edit rng, history, levels, mix)
+    attempt = Attempt { entry, refusal: refusal(history, levels, entry) }
+    if attempt.refusal is none { history.push(entry) }
+    log.push(attempt)
+  }
+
+  log
 }
 
 fn log_lines(entry: Entry, position: Int) -> Text {
@@ -410,9 +463,11 @@ fn trial_rows(history: [Entry], levels: Int) -> List<Text> {
     :trials(level, material, _) = entry else continue
     if unused_trials(history, level, material).first() != position { continue }
 
-    counts = [("released", "counted"), ("waiting", "waiting"), ("rerun", "lost")].map(
-      ((list, word)) => "{trial_values(history, levels, level, material, list).size} {word}"
-    )
+    counts = [
+      (Listing.released, "counted"),
+      (Listing.waiting, "waiting"),
+      (Listing.rerun, "lost"),
+    ].map(((list, word)) => "{trial_values(history, levels, level, material, list).size} {word}")
     rows.push("{level} {material} {counts.join(" ")}")
   }
 
@@ -427,7 +482,7 @@ fn change_rows(history: [Entry], levels: Int) -> List<Text> {
     var source = "supplied"
     if entry is :adopt(_, material)
         and earlier[unused_trials(earlier, level, material)[0]] is :trials(_, first, _) {
-      source = "{trial_values(earlier, levels, level, material, "released").size} trials of {first}"
+      source = "{trial_values(earlier, levels, level, material, :released).size} trials of {first}"
     }
 
     number = earlier.count(past => past is :control(_, _, _)) + 1
@@ -440,7 +495,7 @@ fn change_rows(history: [Entry], levels: Int) -> List<Text> {
 }
 
 fn flagged_rows(history: [Entry], levels: Int) -> List<Text> {
-  listed(history, levels, "rerun").filter_map(((name, value)) => {
+  listed(history, levels, :rerun).filter_map(((name, value)) => {
     reason = try flag_on(history, levels, try last_measured(history, name))
     "{name} {value} flagged: {reason}"
   })
@@ -450,9 +505,9 @@ fn check_report(printed: Str, history: [Entry], levels: Int) {
   lot = if lot_in_use(history) is some(name) { " (lot {name})" } else { "" }
   expect printed.lines()[0] == "a{lot}: {status(history, levels)}"
   for (title, list) in [
-    ("Released", "released"),
-    ("Waiting", "waiting"),
-    ("To be rerun", "rerun"),
+    ("Released", Listing.released),
+    ("Waiting", Listing.waiting),
+    ("To be rerun", Listing.rerun),
   ] {
     expect rows_under(printed, title).map(row => row[..2].join(" "))
       == listed(history, levels, list).map(((name, value)) => "{name} {value}")
@@ -472,104 +527,142 @@ fn check_report(printed: Str, history: [Entry], levels: Int) {
     == change_rows(history, levels)
 }
 
-// Compares the two after each event, and returns the rules, statuses, lists, refusals, adoptions
-// and flags that came up.
-fn compare(
-  seed: u64,
-  levels: Int,
-  has_new_material: Bool = false,
-  has_flags: Bool = false,
-) -> Set<Text> {
-  var rng = random.new(seed), history = List<Entry>(), seen = Set<Text>()
-  var bench = Lab.new(plan_file.parse(plan_text(levels)))
-  while history.size < 60 {
-    entry = if has_flags and rng.below(5) == 0 {
-      next_flag(edit rng, history, levels)
-    } else if has_new_material and rng.below(3) > 0 {
-      next_material_entry(edit rng, history, levels)
-    } else {
-      next_entry(edit rng, history, levels)
-    }
+fn check_assay(actual: Assay, history: [Entry], levels: Int) {
+  expect actual.lot == lot_in_use(history)
+  expect actual.status().name == status(history, levels).name
+  expect next_steps(actual) == steps_after(history, levels)
+  if history.last() is some(:control(_, _, broken)) {
+    expect actual.controls[actual.controls.size - 1].judgment.broken.map(rule => rule.name)
+      == broken
+  }
 
-    line = "{log_lines(entry, history.size)}\n"
-    if refusal(history, levels, entry) is some(reason) {
-      expect log_file.replay(edit bench, line) fails LineError { .. }
-      seen.add(reason)
-    } else {
-      if entry is :flag(name, _) | :sample(name) and last_measured(history, name) is some(at) {
-        kind = if entry is :flag(_, _) { "flag" } else { "rerun" }
-        earlier = if flag_on(history, levels, at) is none {
-          list_of(history, levels, at)
-        } else {
-          "flagged"
-        }
+  lists = actual.lists()
+  for (list, samples) in [
+    (Listing.released, lists.released),
+    (Listing.waiting, lists.waiting),
+    (Listing.rerun, lists.rerun),
+  ] {
+    expect samples.map(sample => (sample.name, sample.value)) == listed(history, levels, list)
+  }
+}
 
-        if has_flags { seen.add("{kind} of {earlier}") }
-      }
-
+// Compares the library with the model after each entry, and then compares their reports.
+fn compare(log: [Attempt], levels: Int) {
+  var bench = Lab.new(plan_file.parse(plan_text(levels))), history = List<Entry>()
+  for attempt in log {
+    line = "{log_lines(attempt.entry, history.size)}\n"
+    if attempt.refusal is none {
       log_file.replay(edit bench, line)
-      history.push(entry)
-      if entry is :adopt(_, _) { seen.add("adopted") }
+      history.push(attempt.entry)
+    } else {
+      expect log_file.replay(edit bench, line) fails LineError { .. }
     }
 
-    actual = bench.assays["a"]
-    expect actual.lot == lot_in_use(history)
-    expect actual.status().name == status(history, levels)
-    expect next_steps(actual) == steps_after(history, levels)
-    seen.add(status(history, levels))
-    if entry is :control(_, _, broken) {
-      expect actual.controls[actual.controls.size - 1].judgment.broken.map(rule => rule.name)
-        == broken
-      seen.extend(broken)
-    }
-
-    lists = actual.lists()
-    for (list, samples) in [
-      ("released", lists.released),
-      ("waiting", lists.waiting),
-      ("rerun", lists.rerun),
-    ] {
-      expect samples.map(sample => (sample.name, sample.value)) == listed(history, levels, list)
-      if not samples.is_empty() { seen.add(list) }
-    }
+    check_assay(bench.assays["a"], history, levels)
   }
 
   check_report(report.render(bench), history, levels)
-  seen
 }
 
-test "the library agrees with the model" (seed: u64) { _ = compare(seed, each(1..5)) }
+// Something that has to come up in the random logs, or comparing them would say nothing of it.
+type Case =
+  | broken(rule: Text)
+  | status(Status)
+  | listed(Listing)
+  | refused(Refusal)
+  | adoption
+  | first_flag(of: Listing)
+  | second_flag
+  | rerun_after_flag
 
-test "the model's logs reach all 7 rules, 3 statuses, 3 lists and 3 refusals" {
+// The cases that an entry brings up by being accepted after this history.
+fn cases_of(entry: Entry, history: [Entry], levels: Int) -> List<Case> {
+  match entry {
+    :control(_, _, broken) => broken.map(rule => Case.broken(rule))
+    :adopt(_, _) => [:adoption]
+    :flag(name, _) | :sample(name) => {
+      at = last_measured(history, name) else return []
+      was_flagged = flag_on(history, levels, at) is not none
+      if entry is :sample(_) {
+        return if was_flagged { [:rerun_after_flag] } else { [] }
+      }
+
+      [if was_flagged { :second_flag } else { :first_flag(list_of(history, levels, at)) }]
+    }
+    :change(_) | :trials(_, _, _) | :supply(_, _) => []
+  }
+}
+
+fn cases_in(log: [Attempt], levels: Int) -> Set<Case> {
+  var cases = Set<Case>(), history = List<Entry>()
+  for attempt in log {
+    if attempt.refusal is some(reason) {
+      cases.add(:refused(reason))
+      continue
+    }
+
+    cases.extend(cases_of(attempt.entry, history, levels))
+    history.push(attempt.entry)
+    cases.add(:status(status(history, levels)))
+    for list in Listing.all {
+      if not listed(history, levels, list).is_empty() { cases.add(:listed(list)) }
+    }
+  }
+
+  cases
+}
+
+// The same logs every time, so that what comes up in them doesn't depend on luck.
+fn fixed_logs(levels: Int, mix: Mix) -> List<List<Attempt>> {
+  List.filled_by(100, seed => random_log(u64(seed), levels, mix))
+}
+
+fn cases_in_fixed_logs(levels: Int, mix: Mix) -> Set<Case> {
+  var cases = Set<Case>()
+  for log in fixed_logs(levels, mix) { cases.add_all(cases_in(log, levels)) }
+  cases
+}
+
+test "the library agrees with the model" (seed: u64) {
   levels = each(1..5)
-  var seen = Set<Text>()
-  for seed in 0..100 { seen.add_all(compare(u64(seed), levels)) }
-  expect seen.size == 7 + 3 + 3 + 3
+  compare(random_log(seed, levels, :routine_only), levels)
 }
 
 test "the library agrees with the model on trials and changes of target" (seed: u64) {
-  _ = compare(seed, each(1..5), has_new_material: true)
-}
-
-test "the model's logs reach adoptions, and their refusals for too few trials and no spread" {
   levels = each(1..5)
-  var seen = Set<Text>()
-  for seed in 0..100 {
-    seen.add_all(compare(u64(seed), levels, has_new_material: true))
-  }
-
-  expect seen.has("adopted") and seen.has("too few trials") and seen.has("no spread")
+  compare(random_log(seed, levels, :with_new_material), levels)
 }
 
 test "the library agrees with the model on flags" (seed: u64) {
-  _ = compare(seed, each(1..5), has_new_material: each(false, true), has_flags: true)
+  levels = each(1..5)
+  compare(random_log(seed, levels, each(Mix.with_flags, Mix.with_both)), levels)
 }
 
-test "the model's logs flag samples of every standing, and rerun flagged ones" {
+test "the library agrees with the model on the fixed logs" {
   levels = each(1..5)
-  var seen = Set<Text>()
-  for seed in 0..100 { seen.add_all(compare(u64(seed), levels, has_flags: true)) }
-  expect seen.has("flag of waiting") and seen.has("flag of rerun") and seen.has("flag of flagged")
-  expect seen.has("flag after release") and seen.has("flag on no sample")
-  expect seen.has("rerun of flagged")
+  for log in fixed_logs(levels, each(Mix.routine_only, Mix.with_new_material, Mix.with_flags)) {
+    compare(log, levels)
+  }
+}
+
+test "the fixed logs reach every rule, status and list, and the routine refusals" {
+  rule_names = "1-2s 3T 2of3-1s 1-3s 2-2s R-4s 5x".words().list()
+  wanted = rule_names.map(name => Case.broken(name))
+    + Status.all.map(each_status => Case.status(each_status))
+    + Listing.all.map(list => Case.listed(list))
+    + [Case.refused(:same_lot), :refused(:already(:released)), :refused(:already(:waiting))]
+  expect cases_in_fixed_logs(each(1..5), :routine_only) == Set.of(wanted)
+}
+
+test "the fixed logs reach adoptions, and their refusals for too few trials and no spread" {
+  cases = cases_in_fixed_logs(each(1..5), :with_new_material)
+  expect cases.has(:adoption)
+  expect cases.has(:refused(:too_few_trials)) and cases.has(:refused(:no_spread))
+}
+
+test "the fixed logs flag samples of every standing, and rerun flagged ones" {
+  cases = cases_in_fixed_logs(each(1..5), :with_flags)
+  expect cases.has(:first_flag(:waiting)) and cases.has(:first_flag(:rerun))
+  expect cases.has(:refused(:flag_after_release)) and cases.has(:refused(:flag_on_no_sample))
+  expect cases.has(:second_flag) and cases.has(:rerun_after_flag)
 }
