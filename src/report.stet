@@ -29,8 +29,9 @@ fn render_assay(subject: Assay) -> Text {
 fn section(title: Str, take rows: List<List<Text>>) -> Text {
   if rows.is_empty() { return "" }
 
+  // A table would do this itself, but a section with a wide cell isn't printed as one.
   for edit row in rows {
-    for edit cell in row { cell = on_one_line(replace(edit cell, "")) }
+    for edit cell in row { cell = on_one_line(cell) }
   }
 
   var text = "  {title}\n"
