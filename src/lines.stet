@@ -28,11 +28,12 @@ pub fn each_line(file: [u8], handle: fn(Line) fails LineError) {
   var number = 0
   for bytes in without_byte_order_mark(file).split('\n') {
     number += 1
+    typed = bytes.trim().utf8() else fail LineError { number, message: "the line isn't UTF-8" }
 
     // Otherwise one name could pass for two, by how an accent was typed.
-    text = names.composed(printable_text(bytes, number))
+    text = names.composed(typed)
     line = Line { number, words: words_of(text) }
-    line.check_visible()
+    if not names.is_plain(text) { line.check_characters(text) }
     if not line.words.is_empty() { handle(line) }
   }
 }
@@ -47,16 +48,6 @@ pub fn without_unended_line(file: [u8]) -> [u8] {
 
 fn without_byte_order_mark(file: [u8]) -> [u8] { file.strip_prefix("\u{feff}") else file }
 
-// Words end up on a terminal, and a lone CR in a comment could hide the control after it.
-fn printable_text(line: [u8], number: Int) -> Str fails LineError {
-  text = line.trim().utf8() else fail LineError { number, message: "the line isn't UTF-8" }
-  if not names.is_printable(text) {
-    fail LineError { number, message: "the line has a character that can't be printed" }
-  }
-
-  text
-}
-
 // Any kind of space ends a word, and a word that begins with # starts a comment.
 fn words_of(text: Str) -> List<Str> {
   var words = unicode.words(text)
@@ -64,8 +55,13 @@ fn words_of(text: Str) -> List<Str> {
   words
 }
 
-// The words of a printable line are never blank or unprintable, so that leaves one problem.
-fn Line.check_visible(self) {
+// A comment may have invisible characters, but it too has to be printable, since a lone CR there
+// could hide the control after it.
+fn Line.check_characters(self, whole_text: Str) {
+  if not names.is_printable(whole_text) {
+    fail @error("the line has a character that can't be printed")
+  }
+
   for word in @words {
     if not names.is_plain(word) and names.problem_with(word) is some(:invisible(char)) {
       fail @error("the line has an invisible character, {names.code_point(char)}")

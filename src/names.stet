@@ -50,7 +50,7 @@ pub spec fn is_legible(name: Str) -> Bool {
 pub fn is_plain(text: Str) -> Bool { text.bytes.all(byte => byte is ' '..='~') }
 
 // Says whether a terminal could show all of the text, on one line.
-pub fn is_printable(text: Str) -> Bool { is_plain(text) or not text.chars.any(is_unprintable) }
+pub fn is_printable(text: Str) -> Bool { not text.chars.any(is_unprintable) }
 
 fn is_unprintable(char: Char) -> Bool { char != '\t' and char.is_unsafe_to_print() }
 
