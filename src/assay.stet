@@ -23,7 +23,7 @@ pub type Assay {
   internal readonly chart: Chart,
 }
   claim @timeline.checks.size == @plan.levels.size and @chart.by_level.size == @plan.levels.size
-  claim @timeline.lot == @lot.map(lot => names.expected_key(lot))
+  claim @timeline.lot == if @lot is some(name) { names.expected_key(name) } else { none }
   claim every _, measurement in @measurements {
     @timeline.marks.get(measurement.position) == :sample_or_trial
   }
