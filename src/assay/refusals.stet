@@ -19,7 +19,10 @@ pub Refusal is Shown {
       :same_lot(lot) => "lot {lot} is already in use"
       :already_measured(name) =>
         "sample {name} isn't due for a rerun, so a second measurement needs a name of its own"
-      :too_few_trials(material, counted) => "material {material} has {counted} counted {if counted == 1 { "trial" } else { "trials" }}, and needs {trials_needed}"
+      :too_few_trials(material, counted) => {
+        noun = if counted == 1 { "trial" } else { "trials" }
+        "material {material} has {counted} counted {noun}, and needs {trials_needed}"
+      }
       :zero_sd(material) => "the SD of material {material}'s counted trials rounds to 0"
       :sd_too_large(material) =>
         "the SD of material {material}'s counted trials is too large for a plan"
